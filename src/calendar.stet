@@ -1,0 +1,27 @@
+// The Masses that a parish offers.
+import time { Date, TimeOfDay }
+
+pub table Weekday | title: Str {
+  monday          | "Monday"
+  tuesday         | "Tuesday"
+  wednesday       | "Wednesday"
+  thursday        | "Thursday"
+  friday          | "Friday"
+  saturday        | "Saturday"
+  sunday          | "Sunday"
+}
+
+pub fn weekday_of(date: Date) -> Weekday { Weekday.all[date.weekday() - 1] }
+
+// When and where a Mass is celebrated, which is what tells one Mass from another. A parish with
+// one church leaves the place empty.
+pub data Slot { date: Date, time: TimeOfDay, place: Text = "" }
+
+pub data Mass {
+  slot: Slot,
+  is_popular: Bool = false,    // It counts toward a family's share.
+  reserved_for: Text? = none,  // The parish's own intention, which closes the Mass to requests.
+}
+
+// `masses` may be in any order. Nothing is known yet about the dates after `through`.
+pub data Schedule { through: Date, masses: List<Mass> }

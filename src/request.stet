@@ -1,0 +1,48 @@
+// What a parishioner asks for.
+import time { Date, TimeOfDay }
+import unicode
+import ./calendar { Slot }
+
+// Two names are the same family if they differ only in case or spacing.
+pub type Family { key: Text }
+
+pub fn Family.new(name: Str) -> Family {
+  Family { key: unicode.name_key(name).words().list().join(" ") }
+}
+
+pub type Timing =
+  | anniversary           // only the date that was asked for, and ahead of other requests
+  | fixed                 // only the date that was asked for
+  | flexible(days: Size)  // any Mass up to this many days before or after it
+
+// All that the planner is told about a request. The offering must stay out of it.
+pub data Terms {
+  family: Family,
+  received: Date,
+  date: Date,
+  time: TimeOfDay? = none,
+  timing: Timing = :fixed,
+  may_share: Bool = false,
+  may_forward: Bool = false,
+}
+
+pub type Offering = Decimal(2) where it >= 0
+
+pub data Request { id: Text, donor: Text, intention: Text, offering: Offering = 0, terms: Terms }
+
+pub fn Terms.days_from_wish(self, date: Date) -> Int { time.days_between(@date, date).abs() }
+
+pub fn Terms.is_preferred_time(self, at: TimeOfDay) -> Bool { @time is none or @time == at }
+
+// Whether the donor would be content with this Mass. A time binds unless the request is flexible.
+pub fn Terms.accepts(self, slot: Slot) -> Bool {
+  claim result == match @timing {
+    :anniversary | :fixed => slot.date == @date and (@time is none or @time == slot.time)
+    :flexible(days) => -days <= slot.date.day_number() - @date.day_number() <= days
+  }
+
+  match @timing {
+    :anniversary | :fixed => slot.date == @date and @is_preferred_time(slot.time)
+    :flexible(days) => @days_from_wish(slot.date) <= days
+  }
+}

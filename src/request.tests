@@ -1,0 +1,22 @@
+import ./samples { asks, oclock, slot }
+
+test "a fixed request or an anniversary accepts only its date, and its time if it names one" {
+  any_time = asks("Ng", 7, each(Timing.fixed, Timing.anniversary))
+  expect any_time.accepts(slot(7, 8)) and any_time.accepts(slot(7, 10))
+  expect not any_time.accepts(slot(6)) and not any_time.accepts(slot(8))
+
+  at_ten = Terms { ..any_time, time: oclock(10) }
+  expect at_ten.accepts(slot(7, 10)) and not at_ten.accepts(slot(7, 8))
+}
+
+test "a flexible request accepts any time within its days, either way" {
+  terms = Terms { ..asks("Ng", 7, :flexible(2)), time: oclock(10) }
+  day = each(1..=12)
+  expect terms.accepts(slot(day)) == (5 <= day <= 9)
+}
+
+test "case and spacing don't make a new family" {
+  expect Family("  de la  CRUZ ") == Family("De la Cruz")
+  expect Family("NÚÑEZ") == Family("núñez")
+  expect Family("Cruz") != Family("De la Cruz")
+}
