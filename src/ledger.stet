@@ -1,0 +1,127 @@
+// Which request is at which Mass. A ledger refuses any placement that would break a rule, so the
+// planner's search can be as clever as it likes. Requests and Masses are named by their positions.
+import time { Date }
+import ./calendar { Mass }
+import ./policy { Period, Policy }
+import ./request { Family, Terms }
+
+pub data Entry { terms: Terms, mass: Size? = none }
+
+// One family's part of the popular Masses in one period.
+pub data Share { family: Family, period: Int }
+
+pub type Refusal = not_wanted | past | no_room | family_limit
+
+pub type Ledger {
+  pub readonly masses: List<Mass>,
+  pub readonly policy: Policy,
+  pub readonly today: Date,
+  pub readonly entries: List<Entry>,
+  // These two repeat what `entries` says, so that a placement needn't read all of it.
+  pub readonly requests_at: List<List<Size>>,
+  shares_used: Map<Share, Int>,
+}
+  // A request is only at a Mass that its donor would accept, and that is still to come.
+  claim every entry in @entries {
+    if entry.mass is some(mass) {
+      mass < @masses.size
+        and entry.terms.accepts(@masses[mass].slot)
+        and @masses[mass].slot.date > @today
+    }
+  }
+  // No Mass has more intentions than the policy allows.
+  claim every at, mass in @masses { load(@entries, at) <= @policy.capacity(mass) }
+  // A donor who didn't agree to share has the Mass alone.
+  claim every i, entry in @entries {
+    every j, other in @entries {
+      if i != j and entry.mass is not none and entry.mass == other.mass { entry.terms.may_share }
+    }
+  }
+  // No family is over its share.
+  claim every share: Share {
+    use_of(share, @entries, @masses, @policy.family_limit.per)
+      <= @policy.family_limit.share_of(share.family)
+  }
+  // The two indexes agree with the entries.
+  claim @requests_at.size == @masses.size
+  claim every mass, requests in @requests_at { lists_exactly(requests, @entries, mass) }
+  claim every share: Share {
+    (@shares_used.get(share) else 0) == use_of(share, @entries, @masses, @policy.family_limit.per)
+  }
+
+spec fn load(entries: [Entry], mass: Int) -> Int {
+  entries.count(entry => entry.mass is some(at) and at == mass)
+}
+
+spec fn use_of(share: Share, entries: [Entry], masses: [Mass], per: Period) -> Int {
+  entries.count(
+    entry => entry.terms.family == share.family
+      and entry.mass is some(at)
+      and at < masses.size
+      and masses[at].is_popular
+      and per.number_of(masses[at].slot.date) == share.period
+  )
+}
+
+spec fn lists_exactly(requests: [Size], entries: [Entry], mass: Int) -> Bool {
+  requests.size == load(entries, mass)
+    and every i in requests { i < entries.size }
+    and every i, entry in entries {
+      if entry.mass is some(at) and at == mass { requests.has(i) }
+    }
+}
+
+pub fn Ledger.new(masses: [Mass], take policy: Policy, today: Date, requests: [Terms]) -> Ledger {
+  Ledger {
+    masses: copy masses,
+    policy,
+    today,
+    entries: requests.map(terms => Entry { terms }),
+    requests_at: List.filled(masses.size, List<Size>()),
+    shares_used: Map(),
+  }
+}
+
+pub fn Ledger.is_placed(self, request: Size) -> Bool { @entries[request].mass is not none }
+
+fn Ledger.share_at(self, request: Size, mass: Size) -> Share {
+  Share {
+    family: @entries[request].terms.family,
+    period: @policy.family_limit.per.number_of(@masses[mass].slot.date),
+  }
+}
+
+fn Ledger.has_room(self, request: Size, mass: Size) -> Bool {
+  others = @requests_at[mass]
+  if others.size >= @policy.capacity(@masses[mass]) { return false }
+  others.is_empty()
+    or (@entries[request].terms.may_share and others.all(other => @entries[other].terms.may_share))
+}
+
+fn Ledger.is_within_share(self, request: Size, mass: Size) -> Bool {
+  if not @masses[mass].is_popular { return true }
+  share = @share_at(request, mass)
+  (@shares_used.get(share) else 0) < @policy.family_limit.share_of(share.family)
+}
+
+// Why a request that has no Mass can't have this one, or none if it can.
+pub fn Ledger.refusal(self, request: Size, mass: Size) -> Refusal? {
+  slot = @masses[mass].slot
+  if not @entries[request].terms.accepts(slot) { return :not_wanted }
+  if slot.date <= @today { return :past }
+  if not @has_room(request, mass) { return :no_room }
+  if not @is_within_share(request, mass) { return :family_limit }
+  none
+}
+
+// Puts a request at a Mass, or changes nothing and says why not.
+pub fn Ledger.place(edit self, request: Size, mass: Size) -> Refusal? {
+  require request < @entries.size and mass < @masses.size and not @is_placed(request)
+
+  if @refusal(request, mass) is some(refusal) { return refusal }
+  share = @share_at(request, mass)
+  if @masses[mass].is_popular { @shares_used[share] = (@shares_used.get(share) else 0) + 1 }
+  @requests_at[mass].push(request)
+  @entries[request].mass = mass
+  none
+}
