@@ -1,0 +1,49 @@
+import ./calendar { Slot }
+import ./policy { Policy }
+import ./samples { asks, date, mass, oclock, popular, sharing, slot, strict }
+
+fn seats(masses: [Mass], requests: [Terms], policy: Policy = strict()) -> List<Slot?> {
+  var ledger = Ledger(masses, policy, date("2027-02-01"), requests)
+  place_all(edit ledger)
+  ledger.entries.map(entry => entry.mass.map(at => masses[at].slot))
+}
+
+fn later(terms: Terms) -> Terms { Terms { ..terms, received: date("2027-01-20") } }
+
+fn sharer(terms: Terms) -> Terms { Terms { ..terms, may_share: true } }
+
+test "an anniversary goes ahead of a request that came earlier" {
+  expect seats([mass(7)], [asks("Ng", 7), later(asks("Roy", 7, :anniversary))]) == [none, slot(7)]
+}
+
+test "otherwise the first received wins, and then the first listed" {
+  expect seats([mass(7)], [later(asks("Ng", 7)), asks("Roy", 7)]) == [none, slot(7)]
+  expect seats([mass(7)], [asks("Roy", 7), asks("Ng", 7)]) == [slot(7), none]
+}
+
+test "an anniversary has the first use of its family's share" {
+  expect seats([popular(7), popular(14)], [asks("Ng", 7), later(asks("Ng", 14, :anniversary))])
+    == [none, slot(14, 10)]
+}
+
+test "flexible requests move to the nearest date, and to the earlier of two" {
+  masses = [mass(10), mass(9), mass(8), mass(7), mass(6)]
+  expect seats(masses, List.filled(5, asks("Ng", 7, :flexible(2))))
+    == [slot(7), slot(6), slot(8), slot(9), none]
+}
+
+test "the time that was asked for comes first, and then a Mass that isn't popular" {
+  masses = [popular(7, 10), mass(7, 17)]
+  expect seats(masses, [asks("Ng", 7)]) == [slot(7, 17)]
+  expect seats(masses, [Terms { ..asks("Ng", 7, :flexible(1)), time: oclock(10) }]) == [slot(7, 10)]
+}
+
+test "a family that has had its share moves to a weekday" {
+  expect seats([popular(7), popular(14), mass(15)], [asks("Ng", 7), asks("Ng", 14, :flexible(1))])
+    == [slot(7, 10), slot(15)]
+}
+
+test "a Mass is shared only when no acceptable one is empty" {
+  requests = List.filled(3, sharer(asks("Ng", 7, :flexible(1))))
+  expect seats([mass(7), mass(8)], requests, sharing(3)) == [slot(7), slot(8), slot(7)]
+}
