@@ -46,3 +46,9 @@ pub fn Terms.accepts(self, slot: Slot) -> Bool {
     :flexible(days) => @days_from_wish(slot.date) <= days
   }
 }
+
+// Whether some date that the donor would accept is later than this one.
+pub fn Terms.reaches_past(self, date: Date) -> Bool {
+  days = if @timing is :flexible(days) { days } else { 0 }
+  time.days_between(@date, date) < days
+}

@@ -1,9 +1,10 @@
 // Short ways to write the tests' data. Most of it is in March 2027, whose Sundays are the 7th,
 // 14th, 21st and 28th.
 import time { Date, TimeOfDay }
-import ./calendar { Mass, Slot, Weekday }
+import ./book { Parish }
+import ./calendar { Mass, Schedule, Slot, Weekday }
 import ./policy { FamilyLimit, Policy, Sharing }
-import ./request { Family, Terms, Timing }
+import ./request { Family, Request, Terms, Timing }
 
 pub fn date(text: Str) -> Date { Date.parse(text) else panic("a test's date is valid") }
 
@@ -28,4 +29,18 @@ pub fn strict() -> Policy {
 
 pub fn sharing(max_intentions: Int, days: [Weekday] = Weekday.all) -> Policy {
   Policy { ..strict(), sharing: Sharing { max_intentions, days: copy days } }
+}
+
+// The schedule runs to the end of March, and the requests are numbered from 1.
+pub fn parish_of(masses: [Mass], requests: [Terms], policy: Policy = strict()) -> Parish {
+  Parish {
+    schedule: Schedule { through: march(31), masses: copy masses },
+    policy,
+    requests: List<Request>.filled_by(requests.size, at => Request {
+      id: "{at + 1}",
+      donor: "Donor {at + 1}",
+      intention: "Intention {at + 1}",
+      terms: requests[at],
+    }),
+  }
 }

@@ -1,0 +1,48 @@
+// The library's entry point. `plan` takes a parish's schedule, policies and requests, and returns
+// the book, which has one outcome for each request.
+import time { Date }
+import ./calendar { Schedule, Slot }
+import ./ledger { Ledger }
+import ./outcome { Outcome, outcome_of }
+import ./planner
+import ./policy { Policy }
+import ./request { Request, Terms }
+
+pub data Parish { schedule: Schedule, policy: Policy, requests: List<Request> }
+
+pub type Problem = repeated_mass(Slot) | repeated_request(id: Text)
+
+// `outcomes[i]` is what became of `parish.requests[i]`.
+pub type Book { pub readonly parish: Parish, pub readonly outcomes: List<Outcome> }
+  claim @outcomes.size == @parish.requests.size
+
+// Only Masses after `today` are given out.
+pub fn plan(take parish: Parish, today: Date) -> Book {
+  check_ids(parish.requests)
+  terms = parish.requests.map(request => request.terms)
+  outcomes = decide(parish.schedule, parish.policy, terms, today)
+  Book { parish, outcomes }
+}
+
+fn check_ids(requests: [Request]) {
+  var ids = Set<Text>()
+  for request in requests {
+    if not ids.add(request.id) { fail Problem.repeated_request(request.id) }
+  }
+}
+
+// A Mass that was listed twice could be given to two donors who both asked to have it alone.
+fn check_masses(schedule: Schedule) {
+  var slots = Set<Slot>()
+  for mass in schedule.masses {
+    if not slots.add(mass.slot) { fail Problem.repeated_mass(mass.slot) }
+  }
+}
+
+// This is given the requests' terms alone, so that it can't see an offering.
+fn decide(schedule: Schedule, policy: Policy, requests: [Terms], today: Date) -> List<Outcome> {
+  check_masses(schedule)
+  var ledger = Ledger(schedule.masses, policy, today, requests)
+  planner.place_all(edit ledger)
+  List<Outcome>.filled_by(requests.size, request => outcome_of(ledger, request, schedule.through))
+}

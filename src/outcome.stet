@@ -1,0 +1,52 @@
+// What becomes of a request.
+import time { Date }
+import ./calendar { Slot }
+import ./ledger { Ledger }
+
+// Why a request has no Mass. Only the parish's lack of a place is a ground for forwarding. The
+// other reasons may pass by themselves, or come from a mistyped date that someone should look at.
+pub table Reason  | allows_forwarding: Bool | words: Str {
+  full            | true                    | "no Mass that was asked for has room"
+  family_limit    | true                    | "the family has had its share of the popular Masses"
+  beyond_schedule | false                   | "the schedule doesn't reach all of its dates yet"
+  date_passed     | false                   | "the date has passed"
+  no_mass         | false                   | "there is no Mass at that date and time"
+}
+
+pub type Outcome = placed(Slot) | forwarded | waiting(Reason)
+
+fn reason_for(ledger: Ledger, request: Size, through: Date) -> Reason {
+  var is_over_limit = false, has_full_mass = false
+  for mass in 0..ledger.masses.size {
+    match ledger.refusal(request, mass) else panic("a request was passed over for an open Mass") {
+      :family_limit => is_over_limit = true
+      :no_room => has_full_mass = true
+      :not_wanted | :past => {}
+    }
+  }
+
+  terms = ledger.entries[request].terms
+  if not terms.reaches_past(ledger.today) { return :date_passed }
+  if terms.reaches_past(through) { return :beyond_schedule }
+  if is_over_limit { :family_limit } else if has_full_mass { :full } else { :no_mass }
+}
+
+// Reads a request's outcome from a finished ledger, whose schedule ends on `through`.
+pub fn outcome_of(ledger: Ledger, request: Size, through: Date) -> Outcome {
+  claim reports(result, ledger, request)
+
+  entry = ledger.entries[request]
+  if entry.mass is some(mass) { return :placed(ledger.masses[mass].slot) }
+  reason = reason_for(ledger, request, through)
+  if entry.terms.may_forward and reason.allows_forwarding { :forwarded } else { :waiting(reason) }
+}
+
+// An outcome says what the ledger does, and forwards only with the donor's permission.
+pub spec fn reports(outcome: Outcome, ledger: Ledger, request: Int) -> Bool {
+  entry = ledger.entries.get(request) else return false
+  match outcome {
+    :placed(slot) => entry.mass is some(mass) and ledger.masses.get(mass)?.slot == slot
+    :forwarded => entry.mass is none and entry.terms.may_forward
+    :waiting(_) => entry.mass is none
+  }
+}
