@@ -125,3 +125,29 @@ pub fn Ledger.place(edit self, request: Size, mass: Size) -> Refusal? {
   @entries[request].mass = mass
   none
 }
+
+// Takes a request away from its Mass.
+fn Ledger.remove(edit self, request: Size, mass: Size) {
+  require request < @entries.size and @entries[request].mass == mass
+
+  share = @share_at(request, mass)
+  if @masses[mass].is_popular { @shares_used[share] = (@shares_used.get(share) else 0) - 1 }
+  at = @requests_at[mass].find(request) else panic("a placed request is listed at its Mass")
+  _ = @requests_at[mass].remove(at)
+  @entries[request].mass = none
+}
+
+// Gives one request's Mass to a request that has none. If that would break a rule, it returns false
+// and leaves both where they were.
+pub fn Ledger.hand_over(edit self, giver: Size, receiver: Size) -> Bool {
+  require @is_placed(giver) and not @is_placed(receiver)
+
+  mass = @entries[giver].mass else panic("the giver is placed")
+  @remove(giver, mass)
+  if @place(receiver, mass) is none { return true }
+  if @place(giver, mass) is not none {
+    panic("a request can go back to the Mass that it just left")
+  }
+
+  false
+}

@@ -49,3 +49,12 @@ test "a family's share covers only its own popular Masses in one period" {
   expect ledger.place(1, 1) == :family_limit
   expect ledger.place(1, 2) is none and ledger.place(2, 3) is none and ledger.place(3, 1) is none
 }
+
+test "handing over a Mass frees the giver's share, and a refusal changes nothing" {
+  requests = [asks("Ng", 7), asks("Roy", 7), asks("Ng", 14), asks("Ng", 7)]
+  var ledger = ledger_of([popular(7), popular(14)], strict(), requests)
+  expect ledger.place(0, 0) is none and ledger.place(2, 1) == :family_limit
+  expect ledger.hand_over(0, 1) and ledger.place(2, 1) is none
+  expect not ledger.hand_over(1, 3)
+  expect ledger.entries.map(entry => entry.mass) == [none, 0, 1, none]
+}

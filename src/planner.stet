@@ -51,12 +51,85 @@ fn place_directly(edit ledger: Ledger, request: Size, choices: [Size]) -> Bool {
   true
 }
 
+// What the search for room keeps about the requests, by their positions in the ledger.
+type Search {
+  choices: List<List<Size>>,
+  turns: List<Size>,  // Each request's place in the order of priority.
+  // Requests that were tried since anyone last moved. Skipping them keeps a full calendar from
+  // being searched again for every request that doesn't fit.
+  tried: Set<Size> = Set(),
+}
+
+fn Search.new(ledger: Ledger, order: [Size]) -> Search {
+  var turns = List<Size>.filled(order.size, 0)
+  for turn, request in order { turns[request] = turn }
+  Search { choices: ledger.entries.map(entry => choices_for(entry.terms, ledger.masses)), turns }
+}
+
+// The requests that might give up a Mass to this one. Those that came last are asked first.
+fn Search.rivals(self, ledger: Ledger, request: Size) -> List<Size> {
+  var rivals = List<Size>()
+  for mass in @choices[request] {
+    for rival in ledger.requests_at[mass] {
+      if not @tried.has(rival) { rivals.push(rival) }
+    }
+  }
+
+  rivals.sorted_by(rival => -@turns[rival])
+}
+
+fn repeat_hand_over(edit ledger: Ledger, giver: Size, receiver: Size) {
+  if not ledger.hand_over(giver, receiver) { panic("the ledger was in this state before") }
+}
+
+// Places a request by moving others within their own wishes, or returns false and moves nobody.
+// In a chain, each request takes the Mass of the next, and the last has to find an open one. The
+// search is breadth first, so that it moves few people.
+fn Search.make_room(edit self, edit ledger: Ledger, request: Size) -> Bool {
+  var chains = Deque<List<Size>>()
+  chains.push_back([request])
+  while chains.pop_front() is some(chain) {
+    for link in 1..chain.size { repeat_hand_over(edit ledger, chain[link], chain[link - 1]) }
+
+    last = chain[chain.size - 1]
+    if place_directly(edit ledger, last, @choices[last]) {
+      @tried.clear()
+      return true
+    }
+
+    for rival in @rivals(ledger, last) {
+      if chain.has(rival) or not ledger.hand_over(rival, last) { continue }
+      repeat_hand_over(edit ledger, last, rival)
+      _ = @tried.add(rival)
+      chains.push_back(chain + [rival])
+    }
+
+    for link in reverse 1..chain.size {
+      repeat_hand_over(edit ledger, chain[link - 1], chain[link])
+    }
+  }
+
+  false
+}
+
+// Takes the requests in turn. One that has a Mass may be moved for a later one, but always to
+// another Mass that its donor accepts.
 pub fn place_all(edit ledger: Ledger) {
-  for request in priority_order(ledger) {
-    _ = place_directly(
-      edit ledger,
-      request,
-      choices_for(ledger.entries[request].terms, ledger.masses),
-    )
+  order = priority_order(ledger)
+  var search = Search(ledger, order), unplaced = List<Size>()
+  for request in order {
+    if place_directly(edit ledger, request, search.choices[request]) { continue }
+    if not search.make_room(edit ledger, request) {
+      unplaced.push(request)
+      continue
+    }
+
+    // A move can free a family's share, or open a Mass to sharing. Those who were turned away have
+    // the first claim on that.
+    for earlier in unplaced {
+      if not ledger.is_placed(earlier) {
+        _ = place_directly(edit ledger, earlier, search.choices[earlier])
+      }
+    }
   }
 }

@@ -47,3 +47,41 @@ test "a Mass is shared only when no acceptable one is empty" {
   requests = List.filled(3, sharer(asks("Ng", 7, :flexible(1))))
   expect seats([mass(7), mass(8)], requests, sharing(3)) == [slot(7), slot(8), slot(7)]
 }
+
+test "a flexible request steps aside for a later one that has no other choice" {
+  expect seats([mass(7), mass(8)], [asks("Ng", 7, :flexible(1)), later(asks("Roy", 7))])
+    == [slot(8), slot(7)]
+}
+
+test "nobody steps aside without another Mass to go to" {
+  expect seats([mass(7), mass(9)], [asks("Ng", 7, :flexible(1)), later(asks("Roy", 7))])
+    == [slot(7), none]
+}
+
+test "several requests move in a chain" {
+  requests = [asks("Ng", 7, :flexible(1)), asks("Roy", 8, :flexible(1)), asks("Diaz", 7)]
+  expect seats([mass(7), mass(8), mass(9)], requests) == [slot(8), slot(9), slot(7)]
+}
+
+test "of two who could step aside, the later one does" {
+  requests = [
+    asks("Ng", 7, :flexible(3)),
+    asks("Roy", 7, :flexible(3)),
+    asks("Diaz", 7, :flexible(1)),
+  ]
+  expect seats([mass(7), mass(8), mass(10)], requests) == [slot(7), slot(10), slot(8)]
+}
+
+test "an anniversary changes its hour for another anniversary, but never its date" {
+  at_eight = Terms { ..asks("Roy", 7, :anniversary), time: oclock(8) }
+  expect seats(
+    [mass(7, 8), mass(7, 17), mass(8)],
+    [asks("Ng", 7, :anniversary), at_eight, asks("Diaz", 7)],
+  ) == [slot(7, 17), slot(7, 8), none]
+}
+
+test "a share that a move frees goes to the request that was turned away first" {
+  requests = [asks("Ng", 7, :flexible(1)), asks("Ng", 14), asks("Roy", 7), asks("Diaz", 14)]
+  expect seats([popular(7), mass(8), popular(14)], requests)
+    == [slot(8), slot(14, 10), slot(7, 10), none]
+}
