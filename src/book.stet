@@ -6,22 +6,43 @@ import ./ledger { Ledger }
 import ./outcome { Outcome, outcome_of }
 import ./planner
 import ./policy { Policy }
-import ./request { Request, Terms }
+import ./promises { Broken, Conflict }
+import ./request { Promise, Request, Terms }
 
 pub data Parish { schedule: Schedule, policy: Policy, requests: List<Request> }
 
-pub type Problem = repeated_mass(Slot) | repeated_request(id: Text)
+pub type Problem =
+  | repeated_mass(Slot)
+  | repeated_request(id: Text)
+  | broken_promise(id: Text, conflict: Conflict)
 
 // `outcomes[i]` is what became of `parish.requests[i]`.
-pub type Book { pub readonly parish: Parish, pub readonly outcomes: List<Outcome> }
+pub type Book {
+  pub readonly parish: Parish,
+  pub readonly today: Date,
+  pub readonly outcomes: List<Outcome>,
+}
   claim @outcomes.size == @parish.requests.size
 
 // Only Masses after `today` are given out.
 pub fn plan(take parish: Parish, today: Date) -> Book {
   check_ids(parish.requests)
   terms = parish.requests.map(request => request.terms)
-  outcomes = decide(parish.schedule, parish.policy, terms, today)
-  Book { parish, outcomes }
+  outcomes = decide(parish.schedule, parish.policy, terms, today) catch Broken(broken) {
+    fail Problem.broken_promise(parish.requests[broken.request].id, broken.conflict)
+  }
+
+  Book { parish, today, outcomes }
+}
+
+// The promise to store in this request's terms before its donor is told, or none if it's waiting.
+pub fn Book.promise_for(self, request: Size) -> Promise? {
+  if @parish.requests[request].terms.promise is some(earlier) { return earlier }
+  match @outcomes[request] {
+    :placed(slot) => Promise { decision: :mass(slot), made: @today }
+    :forwarded => Promise { decision: :forwarding, made: @today }
+    :waiting(_) => none
+  }
 }
 
 fn check_ids(requests: [Request]) {
@@ -43,6 +64,7 @@ fn check_masses(schedule: Schedule) {
 fn decide(schedule: Schedule, policy: Policy, requests: [Terms], today: Date) -> List<Outcome> {
   check_masses(schedule)
   var ledger = Ledger(schedule.masses, policy, today, requests)
+  promises.keep_all(edit ledger)
   planner.place_all(edit ledger)
   List<Outcome>.filled_by(requests.size, request => outcome_of(ledger, request, schedule.through))
 }

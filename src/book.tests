@@ -1,4 +1,5 @@
 import ./calendar { Mass }
+import ./request { Decision }
 import ./samples { asks, date, march, mass, oclock, parish_of, popular, slot }
 
 fn outcomes(masses: [Mass], requests: [Terms], today: Date = date("2027-02-01")) -> List<Outcome> {
@@ -57,4 +58,53 @@ test "a Mass or a request that is listed twice is refused" {
   var parish = parish_of([mass(7)], [asks("Ng", 7), asks("Roy", 7)])
   parish.requests[1].id = "1"
   expect plan(parish, march(1)) fails Problem.repeated_request("1")
+}
+
+fn promised(terms: Terms, decision: Decision) -> Terms {
+  Terms { ..terms, promise: Promise { decision, made: date("2027-01-15") } }
+}
+
+test "a promised Mass isn't taken by an anniversary, even if its donor could move" {
+  requests = [asks("Roy", 7, :anniversary), promised(asks("Ng", 7, :flexible(1)), :mass(slot(7)))]
+  expect outcomes([mass(7), mass(8)], requests) == [:waiting(:full), :placed(slot(7))]
+}
+
+test "a promised Mass stays in the book once it is past, and counts toward the family's share" {
+  requests = [promised(asks("Ng", 7), :mass(slot(7, 10))), asks("Ng", 14)]
+  expect outcomes([popular(7), popular(14)], requests, march(10))
+    == [:placed(slot(7, 10)), :waiting(:family_limit)]
+}
+
+test "a request that was forwarded isn't also placed when a Mass opens" {
+  expect outcomes([mass(7)], [promised(or_elsewhere(asks("Ng", 7)), :forwarding)]) == [:forwarded]
+}
+
+test "a promise that can't be kept is reported" {
+  on_the_7th = promised(asks("Ng", 7, :flexible(7)), :mass(slot(7, 10)))
+  on_the_14th = promised(asks("Ng", 14), :mass(slot(14, 10)))
+  masses = [popular(7), popular(14)]
+  expect outcomes([mass(7)], [on_the_7th]) fails Problem.broken_promise("1", :no_such_mass)
+  expect outcomes(masses, [Terms { ..on_the_14th, date: march(7) }]) fails Problem.broken_promise(
+    "1",
+    :not_wanted,
+  )
+  expect outcomes(masses, [on_the_7th, on_the_7th]) fails Problem.broken_promise("2", :no_room)
+  expect outcomes(masses, [on_the_7th, on_the_14th]) fails Problem.broken_promise(
+    "2",
+    :family_limit,
+  )
+  expect outcomes(masses, [promised(asks("Ng", 7), :forwarding)]) fails Problem.broken_promise(
+    "1",
+    :not_permitted,
+  )
+}
+
+test "a new decision is promised today, and an old promise keeps its date" {
+  earlier = promised(asks("Ng", 7), :mass(slot(7)))
+  requests = [earlier, asks("Roy", 8), or_elsewhere(asks("Roy", 7)), asks("Roy", 7)]
+  book = plan(parish_of([mass(7), mass(8)], requests), march(1))
+  expect book.promise_for(0) == earlier.promise
+  expect book.promise_for(1) == Promise { decision: :mass(slot(8)), made: march(1) }
+  expect book.promise_for(2) == Promise { decision: :forwarding, made: march(1) }
+  expect book.promise_for(3) is none
 }

@@ -1,7 +1,7 @@
 // Which request is at which Mass. A ledger refuses any placement that would break a rule, so the
 // planner's search can be as clever as it likes. Requests and Masses are named by their positions.
 import time { Date }
-import ./calendar { Mass }
+import ./calendar { Mass, Slot }
 import ./policy { Period, Policy }
 import ./request { Family, Terms }
 
@@ -10,7 +10,7 @@ pub data Entry { terms: Terms, mass: Size? = none }
 // One family's part of the popular Masses in one period.
 pub data Share { family: Family, period: Int }
 
-pub type Refusal = not_wanted | past | no_room | family_limit
+pub type Refusal = not_wanted | past | promised_elsewhere | no_room | family_limit
 
 pub type Ledger {
   pub readonly masses: List<Mass>,
@@ -21,12 +21,13 @@ pub type Ledger {
   pub readonly requests_at: List<List<Size>>,
   shares_used: Map<Share, Int>,
 }
-  // A request is only at a Mass that its donor would accept, and that is still to come.
+  // A request is only at a Mass that its donor would accept. It's the Mass that was promised, or
+  // with no promise, one that is still to come.
   claim every entry in @entries {
     if entry.mass is some(mass) {
       mass < @masses.size
         and entry.terms.accepts(@masses[mass].slot)
-        and @masses[mass].slot.date > @today
+        and is_due(entry.terms, @masses[mass].slot, @today)
     }
   }
   // No Mass has more intentions than the policy allows.
@@ -48,6 +49,10 @@ pub type Ledger {
   claim every share: Share {
     (@shares_used.get(share) else 0) == use_of(share, @entries, @masses, @policy.family_limit.per)
   }
+
+spec fn is_due(terms: Terms, slot: Slot, today: Date) -> Bool {
+  if terms.promise is some(promise) { promise.decision == :mass(slot) } else { slot.date > today }
+}
 
 spec fn load(entries: [Entry], mass: Int) -> Int {
   entries.count(entry => entry.mass is some(at) and at == mass)
@@ -107,8 +112,14 @@ fn Ledger.is_within_share(self, request: Size, mass: Size) -> Bool {
 // Why a request that has no Mass can't have this one, or none if it can.
 pub fn Ledger.refusal(self, request: Size, mass: Size) -> Refusal? {
   slot = @masses[mass].slot
-  if not @entries[request].terms.accepts(slot) { return :not_wanted }
-  if slot.date <= @today { return :past }
+  terms = @entries[request].terms
+  if not terms.accepts(slot) { return :not_wanted }
+  if terms.promise is some(promise) {
+    if promise.decision != :mass(slot) { return :promised_elsewhere }
+  } else if slot.date <= @today {
+    return :past
+  }
+
   if not @has_room(request, mass) { return :no_room }
   if not @is_within_share(request, mass) { return :family_limit }
   none
@@ -137,11 +148,12 @@ fn Ledger.remove(edit self, request: Size, mass: Size) {
   @entries[request].mass = none
 }
 
-// Gives one request's Mass to a request that has none. If that would break a rule, it returns false
-// and leaves both where they were.
+// Gives one request's Mass to a request that has none. If that would break a rule or a promise, it
+// returns false and leaves both where they were.
 pub fn Ledger.hand_over(edit self, giver: Size, receiver: Size) -> Bool {
   require @is_placed(giver) and not @is_placed(receiver)
 
+  if @entries[giver].terms.promise is not none { return false }
   mass = @entries[giver].mass else panic("the giver is placed")
   @remove(giver, mass)
   if @place(receiver, mass) is none { return true }

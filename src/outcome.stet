@@ -21,7 +21,7 @@ fn reason_for(ledger: Ledger, request: Size, through: Date) -> Reason {
     match ledger.refusal(request, mass) else panic("a request was passed over for an open Mass") {
       :family_limit => is_over_limit = true
       :no_room => has_full_mass = true
-      :not_wanted | :past => {}
+      :not_wanted | :past | :promised_elsewhere => {}
     }
   }
 
@@ -37,6 +37,7 @@ pub fn outcome_of(ledger: Ledger, request: Size, through: Date) -> Outcome {
 
   entry = ledger.entries[request]
   if entry.mass is some(mass) { return :placed(ledger.masses[mass].slot) }
+  if entry.terms.may_forward and entry.terms.promise?.decision == :forwarding { return :forwarded }
   reason = reason_for(ledger, request, through)
   if entry.terms.may_forward and reason.allows_forwarding { :forwarded } else { :waiting(reason) }
 }

@@ -112,12 +112,13 @@ fn Search.make_room(edit self, edit ledger: Ledger, request: Size) -> Bool {
   false
 }
 
-// Takes the requests in turn. One that has a Mass may be moved for a later one, but always to
-// another Mass that its donor accepts.
+// Takes the requests that have no promise in turn. One that has a Mass may be moved for a later
+// one, but always to another Mass that its donor accepts.
 pub fn place_all(edit ledger: Ledger) {
   order = priority_order(ledger)
   var search = Search(ledger, order), unplaced = List<Size>()
   for request in order {
+    if ledger.entries[request].terms.promise is not none { continue }
     if place_directly(edit ledger, request, search.choices[request]) { continue }
     if not search.make_room(edit ledger, request) {
       unplaced.push(request)

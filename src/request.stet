@@ -15,6 +15,11 @@ pub type Timing =
   | fixed                 // only the date that was asked for
   | flexible(days: Size)  // any Mass up to this many days before or after it
 
+pub type Decision = mass(Slot) | forwarding
+
+// A decision that the donor may have been told, and that later plans therefore keep.
+pub data Promise { decision: Decision, made: Date }
+
 // All that the planner is told about a request. The offering must stay out of it.
 pub data Terms {
   family: Family,
@@ -24,6 +29,7 @@ pub data Terms {
   timing: Timing = :fixed,
   may_share: Bool = false,
   may_forward: Bool = false,
+  promise: Promise? = none,
 }
 
 pub type Offering = Decimal(2) where it >= 0
