@@ -3,11 +3,13 @@
 import time { Date }
 import ./calendar { Schedule, Slot }
 import ./ledger { Ledger }
+import ./ledger_lemmas { are_distinct, counts_carry_over }
 import ./outcome { Outcome, outcome_of }
 import ./planner
 import ./policy { Policy }
 import ./promises { Broken, Conflict }
 import ./request { Promise, Request, Terms }
+import ./rules { keeps_every_rule }
 
 pub data Parish { schedule: Schedule, policy: Policy, requests: List<Request> }
 
@@ -22,10 +24,20 @@ pub type Book {
   pub readonly today: Date,
   pub readonly outcomes: List<Outcome>,
 }
-  claim @outcomes.size == @parish.requests.size
+  claim keeps_every_rule(
+    @parish.schedule.masses,
+    @parish.policy,
+    @today,
+    @parish.requests.map(request => request.terms),
+    @outcomes,
+  )
 
 // Only Masses after `today` are given out.
 pub fn plan(take parish: Parish, today: Date) -> Book {
+  claim if succeeds {
+    identical(result.parish, old parish) and result.today == today
+  }
+
   check_ids(parish.requests)
   terms = parish.requests.map(request => request.terms)
   outcomes = decide(parish.schedule, parish.policy, terms, today) catch Broken(broken) {
@@ -54,6 +66,8 @@ fn check_ids(requests: [Request]) {
 
 // A Mass that was listed twice could be given to two donors who both asked to have it alone.
 fn check_masses(schedule: Schedule) {
+  claim if succeeds { are_distinct(schedule.masses) }
+
   var slots = Set<Slot>()
   for mass in schedule.masses {
     if not slots.add(mass.slot) { fail Problem.repeated_mass(mass.slot) }
@@ -62,9 +76,16 @@ fn check_masses(schedule: Schedule) {
 
 // This is given the requests' terms alone, so that it can't see an offering.
 fn decide(schedule: Schedule, policy: Policy, requests: [Terms], today: Date) -> List<Outcome> {
+  claim if succeeds {
+    keeps_every_rule(schedule.masses, policy, today, requests, result)
+  }
+
   check_masses(schedule)
   var ledger = Ledger(schedule.masses, policy, today, requests)
   promises.keep_all(edit ledger)
   planner.place_all(edit ledger)
-  List<Outcome>.filled_by(requests.size, request => outcome_of(ledger, request, schedule.through))
+  outcomes =
+    List<Outcome>.filled_by(requests.size, request => outcome_of(ledger, request, schedule.through))
+  proof counts_carry_over(ledger, requests, outcomes)
+  outcomes
 }

@@ -54,26 +54,45 @@ spec fn is_due(terms: Terms, slot: Slot, today: Date) -> Bool {
   if terms.promise is some(promise) { promise.decision == :mass(slot) } else { slot.date > today }
 }
 
-spec fn load(entries: [Entry], mass: Int) -> Int {
-  entries.count(entry => entry.mass is some(at) and at == mass)
+pub spec fn Entry.is_at(self, mass: Int) -> Bool { @mass is some(at) and at == mass }
+
+pub spec fn load(entries: [Entry], mass: Int) -> Int { entries.count(entry => entry.is_at(mass)) }
+
+pub spec fn Entry.counts_toward(self, share: Share, masses: [Mass], per: Period) -> Bool {
+  @terms.family == share.family
+    and @mass is some(at)
+    and at < masses.size
+    and masses[at].is_popular
+    and per.number_of(masses[at].slot.date) == share.period
 }
 
-spec fn use_of(share: Share, entries: [Entry], masses: [Mass], per: Period) -> Int {
-  entries.count(
-    entry => entry.terms.family == share.family
-      and entry.mass is some(at)
-      and at < masses.size
-      and masses[at].is_popular
-      and per.number_of(masses[at].slot.date) == share.period
-  )
+pub spec fn use_of(share: Share, entries: [Entry], masses: [Mass], per: Period) -> Int {
+  entries.count(entry => entry.counts_toward(share, masses, per))
 }
 
 spec fn lists_exactly(requests: [Size], entries: [Entry], mass: Int) -> Bool {
   requests.size == load(entries, mass)
     and every i in requests { i < entries.size }
     and every i, entry in entries {
-      if entry.mass is some(at) and at == mass { requests.has(i) }
+      if entry.is_at(mass) { requests.has(i) }
     }
+}
+
+// Since `earlier`, requests have only been placed or moved, and no promised one has lost its Mass.
+pub spec fn Ledger.continues(self, earlier: Ledger) -> Bool {
+  @has_inputs_of(earlier) and every i, entry in @entries {
+    if entry.terms.promise is not none and earlier.entries[i].mass is not none {
+      entry.mass == earlier.entries[i].mass
+    }
+  }
+}
+
+pub spec fn Ledger.has_inputs_of(self, other: Ledger) -> Bool {
+  @masses == other.masses
+    and identical(@policy, other.policy)
+    and @today == other.today
+    and @entries.size == other.entries.size
+    and every i, entry in @entries { entry.terms == other.entries[i].terms }
 }
 
 pub fn Ledger.new(masses: [Mass], take policy: Policy, today: Date, requests: [Terms]) -> Ledger {
@@ -129,6 +148,14 @@ pub fn Ledger.refusal(self, request: Size, mass: Size) -> Refusal? {
 pub fn Ledger.place(edit self, request: Size, mass: Size) -> Refusal? {
   require request < @entries.size and mass < @masses.size and not @is_placed(request)
 
+  claim @has_inputs_of(old self)
+  claim @entries
+    == if result is none {
+      (old @entries).with_item_at(request, Entry { ..old @entries[request], mass })
+    } else {
+      old @entries
+    }
+
   if @refusal(request, mass) is some(refusal) { return refusal }
   share = @share_at(request, mass)
   if @masses[mass].is_popular { @shares_used[share] = (@shares_used.get(share) else 0) + 1 }
@@ -152,6 +179,8 @@ fn Ledger.remove(edit self, request: Size, mass: Size) {
 // returns false and leaves both where they were.
 pub fn Ledger.hand_over(edit self, giver: Size, receiver: Size) -> Bool {
   require @is_placed(giver) and not @is_placed(receiver)
+
+  claim @continues(old self)
 
   if @entries[giver].terms.promise is not none { return false }
   mass = @entries[giver].mass else panic("the giver is placed")

@@ -49,5 +49,6 @@ pub spec fn reports(outcome: Outcome, ledger: Ledger, request: Int) -> Bool {
     :placed(slot) => entry.mass is some(mass) and ledger.masses.get(mass)?.slot == slot
     :forwarded => entry.mass is none and entry.terms.may_forward
     :waiting(_) => entry.mass is none
+      and not (entry.terms.may_forward and entry.terms.promise?.decision == :forwarding)
   }
 }

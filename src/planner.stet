@@ -46,6 +46,8 @@ fn best_open(ledger: Ledger, request: Size, choices: [Size]) -> Size? {
 
 // Returns false if none of the choices is open.
 fn place_directly(edit ledger: Ledger, request: Size, choices: [Size]) -> Bool {
+  claim ledger.continues(old ledger)
+
   mass = best_open(ledger, request, choices) else return false
   if ledger.place(request, mass) is not none { panic("the ledger said that this Mass was open") }
   true
@@ -79,6 +81,8 @@ fn Search.rivals(self, ledger: Ledger, request: Size) -> List<Size> {
 }
 
 fn repeat_hand_over(edit ledger: Ledger, giver: Size, receiver: Size) {
+  claim ledger.continues(old ledger)
+
   if not ledger.hand_over(giver, receiver) { panic("the ledger was in this state before") }
 }
 
@@ -86,6 +90,8 @@ fn repeat_hand_over(edit ledger: Ledger, giver: Size, receiver: Size) {
 // In a chain, each request takes the Mass of the next, and the last has to find an open one. The
 // search is breadth first, so that it moves few people.
 fn Search.make_room(edit self, edit ledger: Ledger, request: Size) -> Bool {
+  claim ledger.continues(old ledger)
+
   var chains = Deque<List<Size>>()
   chains.push_back([request])
   while chains.pop_front() is some(chain) {
@@ -115,6 +121,8 @@ fn Search.make_room(edit self, edit ledger: Ledger, request: Size) -> Bool {
 // Takes the requests that have no promise in turn. One that has a Mass may be moved for a later
 // one, but always to another Mass that its donor accepts.
 pub fn place_all(edit ledger: Ledger) {
+  claim ledger.continues(old ledger)
+
   order = priority_order(ledger)
   var search = Search(ledger, order), unplaced = List<Size>()
   for request in order {

@@ -1,5 +1,5 @@
 // Enters earlier decisions in a new ledger, ahead of every other request.
-import ./ledger { Ledger }
+import ./ledger { Entry, Ledger }
 
 // Why a promise no longer fits the schedule, the policy or the request.
 pub table Conflict | words: Str {
@@ -11,6 +11,11 @@ pub table Conflict | words: Str {
 }
 
 pub data Broken { request: Size, conflict: Conflict }
+
+pub spec fn is_kept(entry: Entry) -> Bool {
+  promise = entry.terms.promise else return true
+  if promise.decision is :forwarding { entry.terms.may_forward } else { entry.mass is not none }
+}
 
 fn keep(edit ledger: Ledger, request: Size) -> Conflict? {
   terms = ledger.entries[request].terms
@@ -27,6 +32,11 @@ fn keep(edit ledger: Ledger, request: Size) -> Conflict? {
 
 // Fails if a promise can't be kept, since only a person can take one back.
 pub fn keep_all(edit ledger: Ledger) {
+  claim ledger.has_inputs_of(old ledger)
+  claim if succeeds {
+    every entry in ledger.entries { is_kept(entry) }
+  }
+
   for request in 0..ledger.entries.size {
     if keep(edit ledger, request) is some(conflict) { fail Broken { request, conflict } }
   }

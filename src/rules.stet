@@ -1,0 +1,81 @@
+// What a book guarantees, in terms of what the parish supplied and what it gets back. In each rule,
+// `outcomes[i]` is what became of `requests[i]`.
+import time { Date }
+import ./calendar { Mass }
+import ./outcome { Outcome }
+import ./policy { Policy }
+import ./request { Family, Terms }
+
+pub spec fn keeps_every_rule(
+  masses: [Mass],
+  policy: Policy,
+  today: Date,
+  requests: [Terms],
+  outcomes: [Outcome],
+) -> Bool {
+  outcomes.size == requests.size
+    and every i, terms in requests {
+      honors_wishes(terms, outcomes[i], masses, today) and keeps_promise(terms, outcomes[i])
+    }
+    and shares_by_consent(requests, outcomes)
+    and shares_by_policy(masses, policy, outcomes)
+    and limits_families(masses, policy, requests, outcomes)
+}
+
+// A request is placed only at a real Mass that its donor accepts, which is still to come unless it
+// was promised. It's forwarded only with permission.
+pub spec fn honors_wishes(terms: Terms, outcome: Outcome, masses: [Mass], today: Date) -> Bool {
+  match outcome {
+    :placed(slot) => terms.accepts(slot)
+      and (slot.date > today or terms.promise is not none)
+      and any mass in masses { mass.slot == slot }
+    :forwarded => terms.may_forward
+    :waiting(_) => true
+  }
+}
+
+pub spec fn keeps_promise(terms: Terms, outcome: Outcome) -> Bool {
+  promise = terms.promise else return true
+  match promise.decision {
+    :mass(slot) => outcome == :placed(slot)
+    :forwarding => outcome is :forwarded
+  }
+}
+
+pub spec fn shares_by_consent(requests: [Terms], outcomes: [Outcome]) -> Bool {
+  every i, outcome in outcomes {
+    every j, other in outcomes {
+      if i != j and outcome is :placed(_) and outcome == other {
+        requests.get(i)?.may_share == true
+      }
+    }
+  }
+}
+
+pub spec fn shares_by_policy(masses: [Mass], policy: Policy, outcomes: [Outcome]) -> Bool {
+  every mass in masses {
+    outcomes.count(outcome => outcome == :placed(mass.slot)) <= policy.capacity(mass)
+  }
+}
+
+pub spec fn limits_families(
+  masses: [Mass],
+  policy: Policy,
+  requests: [Terms],
+  outcomes: [Outcome],
+) -> Bool {
+  every family: Family {
+    every period: Int {
+      range_list(0, outcomes.size).count(
+        i => requests.get(i)?.family == family
+          and is_popular_in(period, outcomes.get(i), masses, policy)
+      ) <= policy.family_limit.share_of(family)
+    }
+  }
+}
+
+pub spec fn is_popular_in(period: Int, outcome: Outcome?, masses: [Mass], policy: Policy) -> Bool {
+  outcome is some(:placed(slot))
+    and policy.family_limit.per.number_of(slot.date) == period
+    and any mass in masses { mass.slot == slot and mass.is_popular }
+}
