@@ -89,3 +89,14 @@ fn decide(schedule: Schedule, policy: Policy, requests: [Terms], today: Date) ->
   proof counts_carry_over(ledger, requests, outcomes)
   outcomes
 }
+
+// Two parishes whose requests have the same terms get the same outcomes, whatever is offered and
+// whoever offers it.
+pub proof fn offerings_are_ignored(a: Parish, b: Parish, today: Date) {
+  require identical(a.schedule, b.schedule) and identical(a.policy, b.policy)
+  require a.requests.map(request => request.terms) == b.requests.map(request => request.terms)
+
+  claim if plan(a, today) returns first and plan(b, today) returns second {
+    first.outcomes == second.outcomes
+  }
+}
