@@ -1,0 +1,47 @@
+// The listing of Masses and their intentions for the parish bulletin. It's public, so it names no
+// donor and no offering.
+import time { Date }
+import ./book { Book }
+import ./calendar { Mass, Slot }
+import ./wording { clock, long_date, one_line }
+
+pub data Listing { mass: Mass, intentions: List<Text> }
+
+// The Masses from `first` to `last` inclusive, in order, for a website to lay out as it likes.
+pub fn listings(book: Book, first: Date, last: Date) -> List<Listing> {
+  var intentions = Map<Slot, List<Text>>()
+  for i, request in book.parish.requests {
+    if book.outcomes[i] is :placed(slot) {
+      intentions.get_or_insert(slot, []).push(request.intention)
+    }
+  }
+
+  book.parish.schedule.masses
+    .filter(mass => first <= mass.slot.date <= last)
+    .sorted_by(mass => (mass.slot.date, mass.slot.time, mass.slot.place[..]))
+    .map(mass => Listing { mass, intentions: intentions.get(mass.slot) else [] })
+}
+
+fn Listing.line(self) -> Text {
+  place = if @mass.slot.place.is_empty() { "" } else { "[{@mass.slot.place}] " }
+  offered_for = @mass.reserved_for else match @intentions.size {
+    0 => "(open)"
+    1 => @intentions[0]
+    else => "Shared Mass: {@intentions.join("; ")}"
+  }
+
+  "  {clock(@mass.slot.time).pad_start(8)}  {one_line("{place}{offered_for}")}\n"
+}
+
+pub fn text(book: Book, first: Date, last: Date) -> Text {
+  var days = List<Text>()
+  for day in listings(book, first, last).chunks_by(listing => listing.mass.slot.date) {
+    days.push("{long_date(day[0].mass.slot.date)}\n{day.map(listing => listing.line()).join("")}")
+  }
+
+  if days.is_empty() {
+    "No Masses are scheduled from {first} to {last}.\n"
+  } else {
+    days.join("\n")
+  }
+}
