@@ -1,0 +1,126 @@
+// What the donors and the parish office are told about each request.
+import time { Date }
+import ./book { Book }
+import ./calendar { Mass, Slot }
+import ./outcome { Outcome }
+import ./request { Request, Terms }
+import ./wording { long_slot, one_line, wish }
+
+fn is_moved(terms: Terms, slot: Slot) -> Bool {
+  slot.date != terms.date or not terms.is_preferred_time(slot.time)
+}
+
+// Whether a request was decided on or after this date. One that is waiting is always current.
+fn is_current(book: Book, request: Size, since: Date?) -> Bool {
+  promise = book.promise_for(request) else return true
+  promise.made >= (since else return true)
+}
+
+fn placement_lines(book: Book, terms: Terms, slot: Slot) -> List<Text> {
+  var lines: List<Text> = ["The Mass will be on {long_slot(slot)}."]
+  if is_moved(terms, slot) {
+    lines.push("You asked for {wish(terms)}, and agreed that it could be moved.")
+  }
+
+  // A later request may join this Mass, so the donor is told even if it isn't shared yet.
+  if terms.may_share and book.parish.policy.capacity(Mass { slot }) > 1 {
+    lines.push("As you agreed, it may be offered for other intentions too.")
+  }
+
+  lines
+}
+
+// The letter to one request's donor. It says nothing of anyone else's request.
+pub fn confirmation(book: Book, at: Size) -> Text {
+  request = book.parish.requests[at]
+  var lines: List<Text> = [
+    "Dear {one_line(request.donor)},",
+    "Thank you for your Mass request ({one_line(request.id)}): {one_line(request.intention)}",
+  ]
+  lines.append(match book.outcomes[at] {
+    :placed(slot) => placement_lines(book, request.terms, slot)
+    :forwarded => [
+      "We couldn't offer it here on {wish(request.terms)}.",
+      "As you agreed, we are sending it to be offered elsewhere.",
+    ]
+    :waiting(reason) => [
+      "You asked for {wish(request.terms)}.",
+      "It is on our waiting list, because {reason.words}.",
+    ]
+  })
+
+  if request.offering > 0 {
+    lines.push("We have noted your offering of {request.offering}.")
+  }
+
+  "{lines.join("\n")}\n"
+}
+
+// The letters for requests that are waiting, or that were decided on or after `since`.
+pub fn confirmations(book: Book, since: Date? = none) -> Text {
+  var letters = List<Text>()
+  for at in 0..book.outcomes.size {
+    if is_current(book, at, since) { letters.push(confirmation(book, at)) }
+  }
+
+  if letters.is_empty() { "There are no letters.\n" } else { letters.join("\n---\n\n") }
+}
+
+// The requests to send elsewhere that were decided on or after `since`.
+pub fn forwarded(book: Book, since: Date? = none) -> List<Request> {
+  claim every request in result { request.terms.may_forward }
+
+  var requests = List<Request>()
+  for at, request in book.parish.requests {
+    if book.outcomes[at] is :forwarded and is_current(book, at, since) { requests.push(request) }
+  }
+
+  requests
+}
+
+pub fn forwarding_list(book: Book, since: Date? = none) -> Text {
+  requests = forwarded(book, since)
+  var text = "{requests.size.with_noun("request", "requests")} to send elsewhere\n"
+  for request in requests {
+    text.add("\n{heading(request)}\n")
+    text.add("  Asked for {wish(request.terms)}{occasion(request.terms)}\n")
+    text.add("  Offering: {request.offering}\n")
+    if not request.terms.may_share { text.add("  The donor hasn't agreed to a shared Mass.\n") }
+  }
+
+  text
+}
+
+fn heading(request: Request) -> Text {
+  one_line("{request.id}: {request.intention}, from {request.donor}")
+}
+
+fn occasion(terms: Terms) -> Str {
+  if terms.timing is :anniversary { ", an anniversary" } else { "" }
+}
+
+fn status(terms: Terms, outcome: Outcome) -> Text {
+  match outcome {
+    :placed(slot) if is_moved(terms, slot) => "{long_slot(slot)}, moved from {wish(terms)}"
+    :placed(slot) => long_slot(slot)
+    :forwarded => "To be sent elsewhere"
+    :waiting(reason) => "Waiting for {wish(terms)}: {reason.words}"
+  }
+}
+
+// Every request and its outcome, for the office. Those that are waiting come first.
+pub fn overview(book: Book) -> Text {
+  var waiting = List<Text>(), placed = List<Text>(), sent = List<Text>()
+  for at, request in book.parish.requests {
+    entry = "  {heading(request)}\n    {status(request.terms, book.outcomes[at])}\n"
+    match book.outcomes[at] {
+      :waiting(_) => waiting.push(entry)
+      :forwarded => sent.push(entry)
+      :placed(_) => placed.push(entry)
+    }
+  }
+
+  [section("Waiting", waiting), section("Forwarded", sent), section("Placed", placed)].join("\n")
+}
+
+fn section(title: Str, entries: [Text]) -> Text { "{title}: {entries.size}\n{entries.join("")}" }
