@@ -1,0 +1,82 @@
+// Reads requests.csv, which has a row for each request, as a web form or a spreadsheet writes it.
+import csv
+import time { Date, TimeOfDay }
+import unicode
+import ./request { Family, Offering, Request, Terms, Timing }
+
+type Filled = Text where not unicode.trim(it).is_empty(), "can't be blank"
+
+// A spreadsheet saves 08:00 as 8:00, which TimeOfDay doesn't read.
+data TimeCell { time: TimeOfDay }
+
+TimeCell is Shown {
+  fn text(self) -> Text { "{@time}" }
+}
+
+TimeCell is FromText {
+  misfit = "must be a time on the 24-hour clock, such as 17:30"
+
+  fn read(text: Str) -> TimeCell? {
+    TimeCell { time: try (TimeOfDay.parse(text) else TimeOfDay.parse("0{text}")) }
+  }
+}
+
+// An empty cell never gives consent.
+data Row {
+  id: Filled,
+  received: Date,
+  family: Filled,
+  donor: Filled,
+  intention: Filled,
+  date: Date,
+  time: TimeCell?,
+  anniversary: Bool?,
+  may_move_days: Size?,
+  may_share: Bool?,
+  may_forward: Bool?,
+  offering: Offering?,
+}
+
+Row is csv.Csv
+
+pub data MovableAnniversary { id: Text }
+
+pub MovableAnniversary is Shown {
+  fn text(self) -> Text {
+    "request {@id} is an anniversary, whose date is fixed, but it has may_move_days"
+  }
+}
+
+pub fn read(text: Str) -> List<Request> {
+  csv.decode<Row>(text, ',', csv.RecordOptions { trim_cells: true }).map(row => row.to_request())
+}
+
+fn Row.timing(self) -> Timing {
+  days = @may_move_days else 0
+  if @anniversary != true {
+    return if days > 0 { :flexible(days) } else { :fixed }
+  }
+
+  // Only the donor can say whether the date or the move matters more.
+  if days > 0 { fail MovableAnniversary { id: @id } }
+  :anniversary
+}
+
+fn Row.to_request(self) -> Request {
+  claim if succeeds {
+    result.terms.may_share == (@may_share is some(true))
+      and result.terms.may_forward == (@may_forward is some(true))
+  }
+
+  terms = Terms {
+    family: Family(@family),
+    received: @received,
+    date: @date,
+    time: @time?.time,
+    timing: @timing(),
+    may_share: @may_share else false,
+    may_forward: @may_forward else false,
+  }
+
+  Request { id: @id, donor: @donor, intention: @intention, offering: @offering else 0, terms }
+}

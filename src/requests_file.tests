@@ -1,0 +1,46 @@
+import ./samples { asks, oclock }
+
+const header = "id,received,family,donor,intention,date,time,anniversary,may_move_days,may_share,may_forward,offering"
+
+fn read_row(row: Str) -> Request { read("{header}\n{row}\n")[0] }
+
+test "every column is read" {
+  expect read_row(`R1,2027-01-01,Ng,Ann Ng,"Tom Ng, deceased",2027-03-07,10:00,no,3,yes,No,12.50`)
+    == Request {
+      id: "R1",
+      donor: "Ann Ng",
+      intention: "Tom Ng, deceased",
+      offering: 12.5,
+      terms: Terms { ..asks("Ng", 7, :flexible(3)), time: oclock(10), may_share: true },
+    }
+
+  expect read_row("R1, 2027-01-01, Ng, Ann, Tom, 2027-03-07, , yes, 0, , yes, 10").terms
+    == Terms { ..asks("Ng", 7, :anniversary), may_forward: true }
+}
+
+test "empty cells agree to nothing" {
+  expect read_row("R1,2027-01-01,Ng,Ann,Tom,2027-03-07,,,,,,").terms == asks("Ng", 7, :fixed)
+}
+
+test "a spreadsheet's mark, line endings, blank rows and other columns are accepted" {
+  text = "\u{feff}{header},email\r\nR1,2027-01-01,Ng,Ann,Tom,2027-03-07,8:00,,,,,,a@b\r\n,,,,,,,,,,,,\r\n"
+  expect read(text).map(request => request.terms.time) == [oclock(8)]
+}
+
+test "a bad cell is refused with its line and column" {
+  (column, row) = each(
+    ("family", "R1,2027-01-01, ,Ann,Tom,2027-03-07,,,,,,"),
+    ("date", "R1,2027-01-01,Ng,Ann,Tom,2027-02-30,,,,,,"),
+    ("time", "R1,2027-01-01,Ng,Ann,Tom,2027-03-07,25:00,,,,,"),
+    ("may_move_days", "R1,2027-01-01,Ng,Ann,Tom,2027-03-07,,,-1,,,"),
+    ("may_share", "R1,2027-01-01,Ng,Ann,Tom,2027-03-07,,,,maybe,,"),
+    ("offering", "R1,2027-01-01,Ng,Ann,Tom,2027-03-07,,,,,,-5"),
+  )
+  expect read_row(row) fails csv.RecordError { column: column, line: 2, .. }
+}
+
+test "an anniversary that may move is refused" {
+  expect read_row("R1,2027-01-01,Ng,Ann,Tom,2027-03-07,,yes,2,,,") fails MovableAnniversary {
+    id: "R1",
+  }
+}
