@@ -10,6 +10,7 @@ import ./policy { Policy }
 import ./promises { Broken, Conflict }
 import ./request { Promise, Request, Terms }
 import ./rules { keeps_every_rule }
+import ./wording { long_slot }
 
 pub data Parish { schedule: Schedule, policy: Policy, requests: List<Request> }
 
@@ -17,6 +18,16 @@ pub type Problem =
   | repeated_mass(Slot)
   | repeated_request(id: Text)
   | broken_promise(id: Text, conflict: Conflict)
+
+pub Problem is Shown {
+  fn text(self) -> Text {
+    match self {
+      :repeated_mass(slot) => "the schedule has two Masses on {long_slot(slot)}"
+      :repeated_request(id) => "two requests have the id {id}"
+      :broken_promise(id, conflict) => "the promise to request {id} can't be kept: {conflict.words}"
+    }
+  }
+}
 
 // `outcomes[i]` is what became of `parish.requests[i]`.
 pub type Book {
