@@ -68,6 +68,16 @@ pub fn Book.promise_for(self, request: Size) -> Promise? {
   }
 }
 
+// How many requests are placed or forwarded with no promise yet, and so may still change.
+pub fn Book.unrecorded_count(self) -> Int {
+  var count = 0
+  for at, request in @parish.requests {
+    if request.terms.promise is none and @outcomes[at] is not :waiting(_) { count += 1 }
+  }
+
+  count
+}
+
 fn check_ids(requests: [Request]) {
   var ids = Set<Text>()
   for request in requests {

@@ -4,6 +4,7 @@ import io
 import system
 import time { Date }
 import zone
+import ./book { Book }
 import ./bulletin
 import ./folder { BadInput }
 import ./reports
@@ -15,10 +16,12 @@ data Options {
 }
 
 type Command =
-  | plan(folder: cli.File)                   // show what becomes of every request
-  | bulletin(folder: cli.File, Dates)        // list the intentions for the bulletin
+  | plan(folder: cli.File)  // show what becomes of every request
+  | bulletin(folder: cli.File, Dates)  // list the intentions for the bulletin
   | confirmations(folder: cli.File, Recent)  // write a letter to each donor
-  | forwarding(folder: cli.File, Recent)     // list the requests to send elsewhere
+  | forwarding(folder: cli.File, Recent)  // list the requests to send elsewhere
+  | record(folder: cli.File)  // save the decisions as promises, which later plans keep
+  | release(folder: cli.File, id: Text)  // take back the promise to one request
 
 data Dates { from: Date, through: Date } where from <= through, "--from is after --through"
 
@@ -32,16 +35,31 @@ Recent is cli.Cli { since as "--since DATE" }
 
 fn local_date() -> Date { zone.local(system.time_zone()).to_local(Clock.now()).date }
 
+// Writes a report, with a warning first if some of what it says isn't promised yet.
+fn report(named: cli.File, today: Date, write: fn(Book) -> Text) -> Text {
+  planned = folder.plan(named.path(), today)
+  unrecorded = planned.unrecorded_count()
+  if unrecorded == 0 { return write(planned) }
+  "DRAFT: {decisions(unrecorded)} may change until you run `intentions record`.\n\n{write(planned)}"
+}
+
+fn decisions(count: Int) -> Text { count.with_noun("new decision", "new decisions") }
+
 fn run(options: Options) -> Text {
   today = options.today else local_date()
   match options.command {
-    :plan(named) => reports.overview(folder.plan(named.path(), today))
+    :plan(named) => report(named, today, reports.overview)
     :bulletin(named, dates) =>
-      bulletin.text(folder.plan(named.path(), today), dates.from, dates.through)
+      report(named, today, book => bulletin.text(book, dates.from, dates.through))
     :confirmations(named, recent) =>
-      reports.confirmations(folder.plan(named.path(), today), recent.since)
+      report(named, today, book => reports.confirmations(book, recent.since))
     :forwarding(named, recent) =>
-      reports.forwarding_list(folder.plan(named.path(), today), recent.since)
+      report(named, today, book => reports.forwarding_list(book, recent.since))
+    :record(named) => "Recorded {decisions(folder.record(named.path(), today))}.\n"
+    :release(named, id) => {
+      folder.release(named.path(), id)
+      "Released the promise to request {id}.\n"
+    }
   }
 }
 

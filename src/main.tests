@@ -1,5 +1,7 @@
 // These tests run the real command on a simulated machine, whose folder p is the example parish.
-import server/scenarios { CommandResult, run_command, write_file }
+import server/scenarios {
+  CommandResult, check_all_or_nothing, check_concurrent, read_file, run_command, write_file,
+}
 
 const settings: Str = embed "../example/parish.json"
 const requests: Str = embed "../example/requests.csv"
@@ -21,6 +23,7 @@ fn refusal(message: Str, exit_code: u8 = 1) -> CommandResult {
 
 test "each report is printed" with scenarios {
   with_example(() => {
+    expect output_of("record p") == "Recorded 6 new decisions.\n"
     expect output_of("plan p").starts_with("Waiting: 1\n  R4: In thanksgiving, from Ada Okafor\n")
     expect output_of("bulletin p --from 2027-03-07 --through 2027-03-08") == """
       Sunday, March 7, 2027
@@ -56,4 +59,92 @@ test "a mistake is reported with its file" with scenarios {
     expect run_command("plan p")
       == refusal(`parish.json: "policy.family_limit.per": must be month, quarter or year`)
   })
+}
+
+const anniversary_on_the_8th = "R8,2027-01-08,Kim,Su Kim,† Jo Kim,2027-03-08,,yes,,,yes,\n"
+const the_8th = "bulletin p --from 2027-03-08 --through 2027-03-08"
+
+test "a report is a draft until its decisions are recorded" with scenarios {
+  with_example(() => {
+    draft = output_of(the_8th)
+    expect read_file("p/promises.json") is none
+    _ = output_of("record p")
+    expect draft
+      == "DRAFT: 6 new decisions may change until you run `intentions record`.\n\n{output_of(the_8th)}"
+    expect output_of("record p") == "Recorded 0 new decisions.\n"
+  })
+}
+
+test "a recorded Mass is kept, and --since shows only what is new" with scenarios {
+  with_example(() => {
+    _ = output_of("record p")
+    write_file("p/requests.csv", requests + anniversary_on_the_8th)
+    expect output_of("record p", today: "2027-01-08") == "Recorded 1 new decision.\n"
+    expect output_of(the_8th, today: "2027-06-01").contains("John Murphy")
+    expect output_of("forwarding p --since 2027-01-08")
+      .starts_with("1 request to send elsewhere\n\nR8")
+    expect output_of("confirmations p --since 2027-01-08").count("Dear ") == 2
+  })
+}
+
+test "a canceled Mass stops the book until its promise is released" with scenarios {
+  with_example(() => {
+    _ = output_of("record p")
+    write_file("p/parish.json", settings.replace("2027-03-26", "2027-03-08"))
+    expect run_command("record p") == refusal(
+      "the promise to request R1 can't be kept: its Mass is no longer in the schedule. "
+        + "Undo the change, or take the promise back with `intentions release`"
+    )
+    expect output_of("release p R1") == "Released the promise to request R1.\n"
+    expect run_command("release p R1") == refusal("request R1 has no promise")
+    expect output_of("plan p")
+      .contains("Friday, March 5, 2027 at 8:00 AM, moved from Sunday, March 7")
+  })
+}
+
+test "a deleted row or a damaged record loses no promise" with scenarios {
+  with_example(() => {
+    _ = output_of("record p")
+    saved = read_file("p/promises.json")
+    write_file("p/requests.csv", requests.replace("R2", "R9"))
+    expect run_command("record p").stderr
+      .contains("request R2 has a promise, but isn't in requests.csv")
+    expect read_file("p/promises.json") == saved
+
+    write_file("p/promises.json", "")
+    for command in ["plan p", "record p", "release p R1"] {
+      expect run_command(command).stderr.starts_with("intentions: promises.json: ")
+    }
+
+    expect read_file("p/promises.json") == ""
+  })
+}
+
+// Leaves the folder with some promises, and one request that has none yet.
+fn with_history(scene: fn()) {
+  with_example(() => {
+    _ = output_of("record p")
+    write_file("p/requests.csv", requests + anniversary_on_the_8th)
+    scene()
+  })
+}
+
+table Concurrent  | arguments: Str {
+  plan            | "plan p --today 2027-01-08"
+  record          | "record p --today 2027-01-08"
+  release_one     | "release p R1"
+  release_another | "release p R2"
+}
+
+test "two commands at once act as if one ran after the other" (
+  first: Concurrent,
+  second: Concurrent,
+) with scenarios {
+  with_history(() => check_concurrent(first.arguments, second.arguments))
+}
+
+test "whatever fails, the new promises are all saved or none are" with scenarios {
+  with_history(() => check_all_or_nothing(Concurrent.record.arguments, reads: [
+    Concurrent.plan.arguments,
+  ]))
 }
