@@ -1,0 +1,58 @@
+#!/bin/sh
+# Runs the built program, $PROGRAM, on a year in a parish with far more requests than Masses.
+set -eu
+
+requests=${REQUESTS:-5000}
+mkdir parish
+cat > parish/parish.json <<'END'
+{
+  "schedule": {
+    "from": "2027-01-01",
+    "through": "2027-12-31",
+    "weekly": [
+      {"days": ["monday", "tuesday", "wednesday", "thursday", "friday", "saturday"], "time": "08:00"},
+      {"days": ["monday", "tuesday", "wednesday", "thursday", "friday"], "time": "12:00"},
+      {"days": ["saturday", "sunday"], "time": "17:00", "popular": true},
+      {"days": ["sunday"], "time": "10:00", "popular": true}
+    ]
+  },
+  "policy": {
+    "family_limit": {"popular_masses": 1, "per": "quarter"},
+    "sharing": {"max_intentions": 4, "days": ["tuesday", "sunday"]}
+  }
+}
+END
+
+# The days that a donor may move range from none to the whole year.
+awk -v count="$requests" '
+  function below(n) { seed = (seed * 16807) % 2147483647; return seed % n }
+  BEGIN {
+    seed = 1
+    split("0 0 1 3 7 14 30 365", moves, " ")
+    print "id,received,family,donor,intention,date,time,anniversary,may_move_days,may_share,may_forward,offering"
+    for (i = 1; i <= count; i++) {
+      anniversary = below(30) == 0
+      printf "R%d,2026-%02d-%02d,Family %d,Donor %d,Intention %d,2027-%02d-%02d,,%d,%d,%d,%d,%d\n",
+        i, 1 + below(12), 1 + below(28), below(300), i, i, 1 + below(12), 1 + below(28),
+        anniversary, anniversary ? 0 : moves[1 + below(8)], below(2), below(2), below(50)
+    }
+  }' > parish/requests.csv
+
+run() { "$PROGRAM" "$@" --today 2026-12-31; }
+expect() { [ "$2" = "$3" ] || { echo "$1: expected $2, but got $3"; exit 1; }; }
+
+run plan parish > draft
+run record parish > /dev/null
+run plan parish > overview
+tail -n +3 draft | diff - overview
+
+placed=$(sed -n 's/^Placed: //p' overview)
+forwarded=$(sed -n 's/^Forwarded: //p' overview)
+expect "entries in the overview" "$requests" "$(grep -c '^  R' overview)"
+expect "requests in the overview" "$requests" "$(grep '^  R' overview | sort -u | grep -c .)"
+expect "letters" "$requests" "$(run confirmations parish | grep -c '^Dear ')"
+expect "requests to forward" "$forwarded" "$(run forwarding parish | grep -c '^R')"
+
+run bulletin parish --from 2027-01-01 --through 2027-12-31 > bulletin
+expect "intentions in the bulletin" "$placed" "$(grep -o 'Intention [0-9]*' bulletin | grep -c .)"
+expect "open Masses" 0 "$(grep -c '(open)' bulletin)"
