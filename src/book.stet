@@ -102,11 +102,10 @@ fn decide(schedule: Schedule, policy: Policy, requests: [Terms], today: Date) ->
   }
 
   check_masses(schedule)
-  var ledger = Ledger(schedule.masses, policy, today, requests)
+  var ledger = Ledger(schedule, policy, today, requests)
   promises.keep_all(edit ledger)
   planner.place_all(edit ledger)
-  outcomes =
-    List<Outcome>.filled_by(requests.size, request => outcome_of(ledger, request, schedule.through))
+  outcomes = List<Outcome>.filled_by(requests.size, request => outcome_of(ledger, request))
   proof counts_carry_over(ledger, requests, outcomes)
   outcomes
 }

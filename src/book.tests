@@ -47,6 +47,11 @@ test "a request that may yet be met, or may be mistyped, waits even if it could 
   ]
 }
 
+test "a request for a date beyond the schedule waits for it, and isn't moved to an earlier Mass" {
+  in_april = Terms { ..asks("Ng", 31, :flexible(7)), date: date("2027-04-01") }
+  expect outcomes([mass(31)], [in_april]) == [:waiting(:beyond_schedule)]
+}
+
 test "an empty schedule or an empty list of requests is planned" {
   expect outcomes([], [asks("Ng", 7)]) == [:waiting(:no_mass)]
   expect outcomes([mass(7)], []).is_empty()

@@ -1,7 +1,7 @@
 // Which request is at which Mass. A ledger refuses any placement that would break a rule, so the
 // planner's search can be as clever as it likes. Requests and Masses are named by their positions.
 import time { Date }
-import ./calendar { Mass, Slot }
+import ./calendar { Mass, Schedule, Slot }
 import ./policy { Period, Policy }
 import ./request { Family, Terms }
 
@@ -10,10 +10,11 @@ pub data Entry { terms: Terms, mass: Size? = none }
 // One family's part of the popular Masses in one period.
 pub data Share { family: Family, period: Int }
 
-pub type Refusal = not_wanted | past | promised_elsewhere | no_room | family_limit
+pub type Refusal = not_wanted | past | too_soon | promised_elsewhere | no_room | family_limit
 
 pub type Ledger {
   pub readonly masses: List<Mass>,
+  pub readonly through: Date,
   pub readonly policy: Policy,
   pub readonly today: Date,
   pub readonly entries: List<Entry>,
@@ -95,13 +96,19 @@ pub spec fn Ledger.has_inputs_of(self, other: Ledger) -> Bool {
     and every i, entry in @entries { entry.terms == other.entries[i].terms }
 }
 
-pub fn Ledger.new(masses: [Mass], take policy: Policy, today: Date, requests: [Terms]) -> Ledger {
+pub fn Ledger.new(
+  schedule: Schedule,
+  take policy: Policy,
+  today: Date,
+  requests: [Terms],
+) -> Ledger {
   Ledger {
-    masses: copy masses,
+    masses: schedule.masses,
+    through: schedule.through,
     policy,
     today,
     entries: requests.map(terms => Entry { terms }),
-    requests_at: List.filled(masses.size, List<Size>()),
+    requests_at: List.filled(schedule.masses.size, List<Size>()),
     shares_used: Map(),
   }
 }
@@ -137,6 +144,8 @@ pub fn Ledger.refusal(self, request: Size, mass: Size) -> Refusal? {
     if promise.decision != :mass(slot) { return :promised_elsewhere }
   } else if slot.date <= @today {
     return :past
+  } else if terms.date > @through {
+    return :too_soon  // Nobody is moved from a date that may turn out to be free.
   }
 
   if not @has_room(request, mass) { return :no_room }

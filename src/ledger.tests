@@ -1,14 +1,19 @@
-import ./samples { asks, date, march, mass, popular, sharing, strict }
+import ./samples { asks, date, in_march, march, mass, popular, sharing, strict }
 
 fn ledger_of(masses: [Mass], policy: Policy, requests: [Terms]) -> Ledger {
-  Ledger(masses, policy, date("2027-02-01"), requests)
+  Ledger(
+    Schedule { through: date("2027-12-31"), masses: copy masses },
+    policy,
+    date("2027-02-01"),
+    requests,
+  )
 }
 
 fn sharer(family: Str) -> Terms { Terms { ..asks(family, 7), may_share: true } }
 
 test "a Mass is refused if the donor doesn't want it, or if it is today or earlier" {
   masses = [mass(6), mass(7), mass(8), mass(9)]
-  var ledger = Ledger(masses, strict(), march(7), [asks("Ng", 7, :flexible(1))])
+  var ledger = Ledger(in_march(masses), strict(), march(7), [asks("Ng", 7, :flexible(1))])
   expect ledger.place(0, 0) == :past and ledger.place(0, 1) == :past
   expect ledger.place(0, 3) == :not_wanted and not ledger.is_placed(0)
   expect ledger.place(0, 2) is none and ledger.entries[0].mass == 2

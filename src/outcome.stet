@@ -1,5 +1,4 @@
 // What becomes of a request.
-import time { Date }
 import ./calendar { Slot }
 import ./ledger { Ledger }
 
@@ -15,30 +14,30 @@ pub table Reason  | allows_forwarding: Bool | words: Str {
 
 pub type Outcome = placed(Slot) | forwarded | waiting(Reason)
 
-fn reason_for(ledger: Ledger, request: Size, through: Date) -> Reason {
+fn reason_for(ledger: Ledger, request: Size) -> Reason {
   var is_over_limit = false, has_full_mass = false
   for mass in 0..ledger.masses.size {
     match ledger.refusal(request, mass) else panic("a request was passed over for an open Mass") {
       :family_limit => is_over_limit = true
       :no_room => has_full_mass = true
-      :not_wanted | :past | :promised_elsewhere => {}
+      :not_wanted | :past | :too_soon | :promised_elsewhere => {}
     }
   }
 
   terms = ledger.entries[request].terms
   if not terms.reaches_past(ledger.today) { return :date_passed }
-  if terms.reaches_past(through) { return :beyond_schedule }
+  if terms.reaches_past(ledger.through) { return :beyond_schedule }
   if is_over_limit { :family_limit } else if has_full_mass { :full } else { :no_mass }
 }
 
-// Reads a request's outcome from a finished ledger, whose schedule ends on `through`.
-pub fn outcome_of(ledger: Ledger, request: Size, through: Date) -> Outcome {
+// Reads a request's outcome from a finished ledger.
+pub fn outcome_of(ledger: Ledger, request: Size) -> Outcome {
   claim reports(result, ledger, request)
 
   entry = ledger.entries[request]
   if entry.mass is some(mass) { return :placed(ledger.masses[mass].slot) }
   if entry.terms.may_forward and entry.terms.promise?.decision == :forwarding { return :forwarded }
-  reason = reason_for(ledger, request, through)
+  reason = reason_for(ledger, request)
   if entry.terms.may_forward and reason.allows_forwarding { :forwarded } else { :waiting(reason) }
 }
 

@@ -1,9 +1,9 @@
 import ./calendar { Slot }
 import ./policy { Policy }
-import ./samples { asks, date, mass, oclock, popular, sharing, slot, strict }
+import ./samples { asks, date, in_march, mass, oclock, popular, sharing, slot, strict }
 
 fn seats(masses: [Mass], requests: [Terms], policy: Policy = strict()) -> List<Slot?> {
-  var ledger = Ledger(masses, policy, date("2027-02-01"), requests)
+  var ledger = Ledger(in_march(masses), policy, date("2027-02-01"), requests)
   place_all(edit ledger)
   ledger.entries.map(entry => entry.mass.map(at => masses[at].slot))
 }

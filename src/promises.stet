@@ -26,7 +26,7 @@ fn keep(edit ledger: Ledger, request: Size) -> Conflict? {
     :not_wanted => :not_wanted
     :no_room => :no_room
     :family_limit => :family_limit
-    :past | :promised_elsewhere => panic("this is the Mass that was promised")
+    :past | :too_soon | :promised_elsewhere => panic("this is the Mass that was promised")
   }
 }
 

@@ -31,10 +31,12 @@ pub fn sharing(max_intentions: Int, days: [Weekday] = Weekday.all) -> Policy {
   Policy { ..strict(), sharing: Sharing { max_intentions, days: copy days } }
 }
 
-// The schedule runs to the end of March, and the requests are numbered from 1.
+pub fn in_march(masses: [Mass]) -> Schedule { Schedule { through: march(31), masses: copy masses } }
+
+// The requests are numbered from 1.
 pub fn parish_of(masses: [Mass], requests: [Terms], policy: Policy = strict()) -> Parish {
   Parish {
-    schedule: Schedule { through: march(31), masses: copy masses },
+    schedule: in_march(masses),
     policy,
     requests: List<Request>.filled_by(requests.size, at => Request {
       id: "{at + 1}",
