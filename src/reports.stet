@@ -84,6 +84,7 @@ pub fn forwarding_list(book: Book, since: Date? = none) -> Text {
   for request in requests {
     text.add("\n{heading(request)}\n")
     text.add("  Asked for {wish(request.terms)}{occasion(request.terms)}\n")
+    text.add("  Decided on {request.terms.promise?.made else book.today}\n")
     text.add("  Offering: {request.offering}\n")
     if not request.terms.may_share { text.add("  The donor hasn't agreed to a shared Mass.\n") }
   }

@@ -58,10 +58,12 @@ test "the forwarding list passes on the offering and the donor's wishes" {
 
     1: Intention 1, from Donor 1
       Asked for Sunday, March 7, 2027
+      Decided on 2027-03-01
       Offering: 0.00
 
     4: Intention 4, from Donor 4
       Asked for Sunday, March 7, 2027, an anniversary
+      Decided on 2027-03-02
       Offering: 12.50
       The donor hasn't agreed to a shared Mass.
 
