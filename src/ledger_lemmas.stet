@@ -24,6 +24,8 @@ pub proof fn counts_carry_over(ledger: Ledger, requests: [Terms], outcomes: [Out
   claim limits_families(ledger.masses, ledger.policy, requests, outcomes)
 
   spec masses = ledger.masses
+
+  // No two Masses have one slot, so counting by slot is the same as counting by position.
   prove every at, mass in masses {
     outcomes.count(outcome => outcome == :placed(mass.slot)) == load(ledger.entries, at)
   } by {
