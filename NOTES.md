@@ -7,6 +7,8 @@
   out. Here a recorded decision is a promise, and not even a new anniversary displaces it.
 - Is a request forwarded as soon as its donor allows it? Here it is forwarded only when the parish
   has no place for it.
+- Should a donor who agreed to both get a shared Mass on the date, or a Mass alone on a nearby one?
+  Here it is the Mass alone.
 
 ## Rules that must always hold
 1. My request is placed once, forwarded, or shown as waiting. It is never lost or doubled.
@@ -17,3 +19,24 @@
 5. No family gets more than its share of the popular Masses.
 6. The size of an offering never affects who gets which Mass.
 7. A Mass that has been promised to me stays mine.
+
+## Other rules
+- After anniversaries, requests go by the date received, and then by their order in the list.
+- A request gets the nearest date that is open. Ties go to the time that was asked for, then to a
+  Mass that isn't popular, and then to the earlier Mass.
+- A request with no promise yet may be moved, within its donor's wishes, for a later one that would
+  otherwise get nothing. It never loses its place altogether. Of several who could move, the last to
+  ask is tried first.
+- Room is made by moving one request out of a Mass for one coming in. A shared Mass isn't emptied
+  for one donor, and a family's request isn't moved just to free its share.
+- A request is forwarded only if its Masses are full or reserved, or its family's share is used up.
+  It waits if its dates have passed, have no such Mass, or run past the end of the schedule.
+- A request for a date beyond the schedule isn't moved to an earlier Mass. It waits for that date.
+- Each intention at a popular Mass counts toward its family's share, even if the Mass is shared.
+  Periods follow the civil calendar, and a vigil Mass belongs to its own date.
+- Family names that differ only in case or spacing are one family.
+- If a change to the schedule, the policy or a request breaks a promise, the book is refused until
+  the change is undone or the promise is released. That includes past promises, so extend a
+  schedule by moving `through`, and leave `from` and the old rows alone.
+- A request that is waiting gets a letter whatever `--since` says.
+- The bulletin names no donor and no offering.
