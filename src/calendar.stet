@@ -11,7 +11,20 @@ pub table Weekday | title: Str {
   sunday          | "Sunday"
 }
 
-pub fn weekday_of(date: Date) -> Weekday { Weekday.all[date.weekday() - 1] }
+pub fn weekday_of(date: Date) -> Weekday {
+  // Day 0 is January 1, 1970, which was a Thursday.
+  claim result == match date.day_number().floor_mod(7) {
+    0 => Weekday.thursday
+    1 => :friday
+    2 => :saturday
+    3 => :sunday
+    4 => :monday
+    5 => :tuesday
+    else => :wednesday
+  }
+
+  Weekday.all[date.weekday() - 1]
+}
 
 // When and where a Mass is celebrated, which is what tells one Mass from another. A parish with
 // one church leaves the place empty.

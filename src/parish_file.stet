@@ -115,6 +115,25 @@ fn Pattern.expand(self) -> Schedule {
 }
 
 fn PolicyEntry.to_policy(self) -> Policy {
+  claim if succeeds {
+    result.sharing == @sharing
+      and result.family_limit.per == @family_limit.per
+      and result.family_limit.popular_masses == @family_limit.popular_masses
+  }
+
+  // Each exception reaches its family, and no other family gets one.
+  claim if succeeds {
+    every name, share in @family_limit.exceptions {
+      result.family_limit.share_of(Family(name)) == share
+    }
+  }
+
+  claim if succeeds {
+    every family, _ in result.family_limit.exceptions {
+      any name, _ in @family_limit.exceptions { Family(name) == family }
+    }
+  }
+
   var limit = FamilyLimit { popular_masses: @family_limit.popular_masses, per: @family_limit.per }
   for name, share in @family_limit.exceptions {
     if limit.exceptions.has(Family(name)) { fail Mistake.repeated_family(name) }

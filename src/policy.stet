@@ -23,7 +23,23 @@ pub data Policy { family_limit: FamilyLimit, sharing: Sharing? = none }
 // Two dates have the same number if they are in the same period.
 pub fn Period.number_of(self, date: Date) -> Int { (date.year * 12 + date.month - 1) / @months }
 
+// The family limit is stated through `number_of`, so this holds it to the civil calendar.
+pub proof fn periods_follow_the_calendar(per: Period, a: Date, b: Date) {
+  claim (per.number_of(a) == per.number_of(b))
+    == (a.year == b.year and match per {
+      :month => a.month == b.month
+      :quarter => [4, 7, 10].all(first => (a.month < first) == (b.month < first))
+      :year => true
+    })
+}
+
 pub fn FamilyLimit.share_of(self, family: Family) -> Size {
+  claim every named, share in @exceptions {
+    if named == family { result == share }
+  }
+
+  claim if not @exceptions.has(family) { result == @popular_masses }
+
   @exceptions.get(family) else @popular_masses
 }
 
@@ -34,6 +50,11 @@ pub fn Policy.capacity(self, mass: Mass) -> Int {
     @sharing is some(sharing)
       and result == sharing.max_intentions
       and sharing.days.has(weekday_of(mass.slot.date))
+  }
+
+  // The sharing that the pastor allows is never withheld.
+  claim if @sharing is some(sharing) and sharing.days.has(weekday_of(mass.slot.date)) {
+    mass.reserved_for is not none or result == sharing.max_intentions
   }
 
   if mass.reserved_for is not none { return 0 }
