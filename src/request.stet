@@ -7,7 +7,7 @@ import ./calendar { Slot }
 pub type Family { key: Text }
 
 pub fn Family.new(name: Str) -> Family {
-  Family { key: unicode.name_key(name).words().list().join(" ") }
+  Family { key: unicode.words(unicode.name_key(name)).join(" ") }
 }
 
 pub type Timing =

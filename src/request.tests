@@ -20,3 +20,8 @@ test "case and spacing don't make a new family" {
   expect Family("NÚÑEZ") == Family("núñez")
   expect Family("Cruz") != Family("De la Cruz")
 }
+
+test "no kind of space makes a new family, since a web form may hold any of them" {
+  space = each("\t", "\n", "\u{a0}", "\u{2009}", "\u{202f}", "\u{3000}", " \u{a0} ")
+  expect Family("{space}De{space}la Cruz{space}") == Family("De la Cruz")
+}
