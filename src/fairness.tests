@@ -1,64 +1,21 @@
-// Plans small, crowded parishes at random, and tests what the proofs leave open: who gets a Mass.
-// The model here is written from the spec, and uses none of the library's rules.
-import random { Rng }
+// Plans random parishes, and compares who gets which Mass with the plain model.
+import random
 import ./book { Book, Parish, plan }
-import ./calendar { Mass, Slot }
+import ./calendar { Mass }
+import ./model { best_slot, open_masses, outcome_without_mass, queue_of, seats_of, suits }
 import ./policy { FamilyLimit, Policy }
-import ./request { Offering, Terms, Timing }
-import ./samples { asks, march, mass, oclock, parish_of, sharing }
+import ./random_parishes { Scene, random_scenes }
+import ./request { Offering, Terms }
 
-fn random_terms(edit rng: Rng) -> Terms {
-  timings: List<Timing> = [:anniversary, :fixed, :flexible(1), :flexible(1), :flexible(3)]
-  Terms {
-    ..asks("family {rng.below(3)}", 5 + rng.below(5), timings[rng.below(5)]),
-    received: march(1 + rng.below(3)),
-    time: if rng.below(3) == 0 { oclock(8 + rng.below(2)) } else { none },
-    may_share: rng.below(2) == 0,
-    may_forward: rng.below(2) == 0,
-  }
-}
+fn Scene.book(self) -> Book { plan(@parish, @today) }
 
-fn random_parish(seed: u32) -> Parish {
-  var rng = random.new(seed), masses = List<Mass>(), requests = List<Terms>()
-  for day in 4..=10 {
-    for hour in 8..=9 {
-      if rng.below(3) == 0 { continue }
-      reserved_for: Text? = if rng.below(10) == 0 { "The parish" } else { none }
-      masses.push(Mass { ..mass(day, hour), is_popular: rng.below(2) == 0, reserved_for })
-    }
-  }
-
-  for _ in 0..rng.below(16) { requests.push(random_terms(edit rng)) }
-  family_limit = FamilyLimit { popular_masses: rng.below(3), per: :month }
-  parish_of(masses, requests, Policy { ..sharing(1 + rng.below(3)), family_limit })
-}
-
-fn planned(parish: Parish) -> Book { plan(parish, march(3)) }
-
-fn suits(terms: Terms, mass: Mass) -> Bool {
-  if mass.reserved_for is not none { return false }
-  if terms.timing is :flexible(days) { return (mass.slot.date.day - terms.date.day).abs() <= days }
-  mass.slot.date == terms.date and (terms.time else mass.slot.time) == mass.slot.time
-}
-
-fn terms_at(book: Book, slot: Slot) -> List<Terms> {
-  var found = List<Terms>()
-  for i, request in book.parish.requests {
-    if book.outcomes[i] == :placed(slot) { found.push(request.terms) }
-  }
-
-  found
-}
-
-fn could_take(book: Book, terms: Terms, mass: Mass) -> Bool {
-  group = terms_at(book, mass.slot) + [terms]
-  popular_used = book.parish.schedule.masses
-    .filter(each => each.is_popular)
-    .sum(each => terms_at(book, each.slot).count(other => other.family == terms.family))
-  suits(terms, mass)
-    and group.size <= (book.parish.policy.sharing?.max_intentions else 1)
-    and (group.size == 1 or group.all(each => each.may_share))
-    and (not mass.is_popular or popular_used < book.parish.policy.family_limit.popular_masses)
+// The books for none of the queue, its first request, its first two, and so on.
+fn Scene.growing_books(self) -> List<Book> {
+  queue = queue_of(@parish.requests)
+  List<Book>.filled_by(
+    queue.size + 1,
+    size => plan(Parish { ..@parish, requests: copy queue[..size] }, @today),
+  )
 }
 
 fn placed_ids(book: Book) -> List<Text> {
@@ -70,63 +27,102 @@ fn placed_ids(book: Book) -> List<Text> {
   ids
 }
 
-test "nobody goes without while a Mass could take them" (seed: u32) {
-  book = planned(random_parish(seed))
-  for i, request in book.parish.requests {
-    if book.outcomes[i] is :placed(_) { continue }
-    expect not book.parish.schedule.masses.any(mass => could_take(book, request.terms, mass))
+test "nobody goes without while a Mass could take them, and each is told why" (seed: u32) {
+  for scene in random_scenes(seed) {
+    book = scene.book()
+    for i, request in book.parish.requests {
+      if book.outcomes[i] is :placed(_) { continue }
+      expect open_masses(book, seats_of(book), request.terms).is_empty()
+      expect book.outcomes[i] == outcome_without_mass(book, request.terms)
+    }
   }
 }
 
 test "nobody goes without because of a request with lower priority" (seed: u32) {
-  parish = random_parish(seed)
-  placed = placed_ids(planned(parish))
-  queue =
-    parish.requests.sorted_by(each => (each.terms.timing != :anniversary, each.terms.received))
-  for size in 0..=queue.size {
-    for id in placed_ids(planned(Parish { ..parish, requests: copy queue[..size] })) {
-      expect placed.has(id)
+  for scene in random_scenes(seed) {
+    placed = placed_ids(scene.book())
+    for book in scene.growing_books() {
+      for id in placed_ids(book) { expect placed.has(id) }
+    }
+  }
+}
+
+test "a request gets the best Mass that is open at its turn, and others move only if it needs that" (
+  seed: u32,
+) {
+  for scene in random_scenes(seed) {
+    books = scene.growing_books()
+    for turn, request in queue_of(scene.parish.requests) {
+      (before, after) = (books[turn], books[turn + 1])
+      if best_slot(before, seats_of(before), request.terms) is some(slot) {
+        expect after.outcomes[turn] == :placed(slot)
+        expect seats_of(before) == seats_of(after)[..seats_of(after).size - 1]
+      } else if after.outcomes[turn] is not :placed(_) {
+        expect after.outcomes[..turn] == before.outcomes
+      }
     }
   }
 }
 
 // Whether these requests can each have a Mass of their own, by trying every way.
-fn all_fit(requests: [Terms], masses: [Mass]) -> Bool {
+fn all_fit(book: Book, requests: [Terms], masses: [Mass]) -> Bool {
   first = requests.first() else return true
   masses.any(
-    mass => suits(first, mass) and all_fit(requests[1..], masses.filter(each => each != mass))
+    mass => mass.reserved_for is none
+      and suits(book, first, mass)
+      and all_fit(book, requests[1..], masses.filter(each => each != mass))
   )
 }
 
 test "with no sharing or family limit, a request is placed whenever any arrangement has room" (
   seed: u32,
 ) {
-  var parish = random_parish(seed)
-  parish.policy = Policy { family_limit: FamilyLimit { popular_masses: 99, per: :year } }
-  parish.requests.truncate(9)
-  var admitted = List<Terms>(), expected = List<Text>()
-  for request in parish.requests.sorted_by(
-    each => (each.terms.timing != :anniversary, each.terms.received)
-  ) {
-    if all_fit([request.terms] + admitted, parish.schedule.masses) {
-      admitted.push(request.terms)
-      expected.push(request.id)
+  var scenes = random_scenes(seed)
+  for edit scene in scenes {
+    scene.parish.policy = Policy { family_limit: FamilyLimit { popular_masses: 99, per: :year } }
+    scene.parish.requests.truncate(9)
+    book = scene.book()
+    var admitted = List<Terms>(), expected = List<Text>()
+    for request in queue_of(scene.parish.requests) {
+      // Those with the fewest choices are tried first, which keeps the search short.
+      group = ([request.terms] + admitted).sorted_by(terms => open_masses(book, [], terms).size)
+      if all_fit(book, group, scene.parish.schedule.masses) {
+        admitted.push(request.terms)
+        expected.push(request.id)
+      }
     }
-  }
 
-  expect placed_ids(planned(parish)).sorted() == expected.sorted()
+    expect placed_ids(book).sorted() == expected.sorted()
+  }
 }
 
 test "offerings change nothing" (seed: u32) {
-  var parish = random_parish(seed), rng = random.new(seed)
-  before = planned(parish).outcomes
-  for edit request in parish.requests { request.offering = Offering.units(rng.below(1_000_000)) }
-  expect planned(parish).outcomes == before
+  var rng = random.new(seed)
+  var scenes = random_scenes(seed)
+  for edit scene in scenes {
+    before = scene.book().outcomes
+    for edit request in scene.parish.requests {
+      request.offering = Offering.units(rng.below(1_000_000))
+    }
+
+    expect scene.book().outcomes == before
+  }
+}
+
+test "the order of the schedule's Masses changes nothing" (seed: u32) {
+  var scenes = random_scenes(seed)
+  for edit scene in scenes {
+    before = scene.book().outcomes
+    scene.parish.schedule.masses.reverse()
+    expect scene.book().outcomes == before
+  }
 }
 
 test "a book that is planned again with its promises is the same" (seed: u32) {
-  first = planned(random_parish(seed))
-  var parish = copy first.parish
-  for i in 0..parish.requests.size { parish.requests[i].terms.promise = first.promise_for(i) }
-  expect planned(parish).outcomes == first.outcomes
+  var scenes = random_scenes(seed)
+  for edit scene in scenes {
+    first = scene.book()
+    for i, edit request in scene.parish.requests { request.terms.promise = first.promise_for(i) }
+    expect scene.book().outcomes == first.outcomes
+  }
 }

@@ -1,0 +1,114 @@
+// A slow, plain account of a book, written from SPEC.md and NOTES.md. It calls none of the
+// library's rules, so that a slip in one of them can't change both.
+import time { Date }
+import ./book { Book }
+import ./calendar { Mass, Slot }
+import ./outcome { Outcome, Reason }
+import ./policy { Period }
+import ./request { Request, Terms }
+
+pub data Seat { terms: Terms, mass: Mass }
+
+pub fn seats_of(book: Book) -> List<Seat> {
+  var seats = List<Seat>()
+  for i, request in book.parish.requests {
+    :placed(slot) = book.outcomes[i] else continue
+    mass = book.parish.schedule.masses.first_where(mass => mass.slot == slot)
+      else panic("the Mass is in the schedule")
+    seats.push(Seat { terms: request.terms, mass })
+  }
+
+  seats
+}
+
+// Promises, then anniversaries, then the date received, and then the order of the list.
+pub fn queue_of(requests: [Request]) -> List<Request> {
+  requests.sorted_by(
+    each => (each.terms.promise is none, each.terms.timing != :anniversary, each.terms.received)
+  )
+}
+
+fn leeway(terms: Terms) -> Int {
+  if terms.timing is :flexible(days) { days } else { 0 }
+}
+
+fn distance(a: Date, b: Date) -> Int { (a.day_number() - b.day_number()).abs() }
+
+// Whether the donor wants this Mass, and it may still be given out.
+pub fn suits(book: Book, terms: Terms, mass: Mass) -> Bool {
+  distance(mass.slot.date, terms.date) <= leeway(terms)
+    and (terms.timing is :flexible(_) or (terms.time else mass.slot.time) == mass.slot.time)
+    and mass.slot.date > book.today
+    and terms.date <= book.parish.schedule.through
+}
+
+fn first_month(per: Period, date: Date) -> (Int, Int) {
+  match per {
+    :month => (date.year, date.month)
+    :quarter => (date.year, [1, 1, 1, 4, 4, 4, 7, 7, 7, 10, 10, 10][date.month - 1])
+    :year => (date.year, 1)
+  }
+}
+
+fn has_room(book: Book, seats: [Seat], terms: Terms, mass: Mass) -> Bool {
+  if mass.reserved_for is not none { return false }
+  others = seats.filter(seat => seat.mass == mass)
+  if others.is_empty() { return true }
+  sharing = book.parish.policy.sharing else return false
+  sharing.days.any(day => Int(day) + 1 == mass.slot.date.weekday())
+    and others.size < sharing.max_intentions
+    and terms.may_share
+    and others.all(seat => seat.terms.may_share)
+}
+
+fn has_share_left(book: Book, seats: [Seat], terms: Terms, mass: Mass) -> Bool {
+  limit = book.parish.policy.family_limit
+  used = seats.count(
+    seat => seat.terms.family == terms.family
+      and seat.mass.is_popular
+      and first_month(limit.per, seat.mass.slot.date) == first_month(limit.per, mass.slot.date)
+  )
+  not mass.is_popular or used < (limit.exceptions.get(terms.family) else limit.popular_masses)
+}
+
+// Whether a request could be added at this Mass, under the book's policy, with these seats taken.
+pub fn is_open(book: Book, seats: [Seat], terms: Terms, mass: Mass) -> Bool {
+  suits(book, terms, mass)
+    and has_room(book, seats, terms, mass)
+    and has_share_left(book, seats, terms, mass)
+}
+
+pub fn open_masses(book: Book, seats: [Seat], terms: Terms) -> List<Mass> {
+  book.parish.schedule.masses.filter(mass => is_open(book, seats, terms, mass))
+}
+
+// Keeps the Masses that pass the test, unless none does.
+fn preferring(masses: [Mass], is_better: fn(Mass) -> Bool) -> List<Mass> {
+  better = masses.filter(is_better)
+  if better.is_empty() { copy masses } else { better }
+}
+
+// The Mass that a request should get with these seats taken, if any is open.
+pub fn best_slot(book: Book, seats: [Seat], terms: Terms) -> Slot? {
+  var left = open_masses(book, seats, terms)
+  left = preferring(left, mass => not seats.any(seat => seat.mass == mass))
+  nearest = try left.map(mass => distance(mass.slot.date, terms.date)).min()
+  left = preferring(left, mass => distance(mass.slot.date, terms.date) == nearest)
+  left = preferring(left, mass => terms.time == mass.slot.time)
+  left = preferring(left, mass => not mass.is_popular)
+  left.min_by(mass => (mass.slot.date.at(mass.slot.time), mass.slot.place[..]))?.slot
+}
+
+// What should become of a request that has no promise and no Mass.
+pub fn outcome_without_mass(book: Book, terms: Terms) -> Outcome {
+  last_day = terms.date.day_number() + leeway(terms)
+  if last_day <= book.today.day_number() { return :waiting(:date_passed) }
+  if last_day > book.parish.schedule.through.day_number() { return :waiting(:beyond_schedule) }
+  wanted = book.parish.schedule.masses.filter(mass => suits(book, terms, mass))
+  if wanted.is_empty() { return :waiting(:no_mass) }
+  if terms.may_forward { return :forwarded }
+  seats = seats_of(book)
+  :waiting(
+    if wanted.any(mass => has_room(book, seats, terms, mass)) { :family_limit } else { :full }
+  )
+}

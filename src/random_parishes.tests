@@ -1,0 +1,94 @@
+// Small, crowded parishes at random. Each has one or two weeks of Masses, which often cross the end
+// of a month, a quarter or a year.
+import random { Rng }
+import time { Date }
+import ./book { Parish }
+import ./calendar { Mass, Slot, Weekday }
+import ./policy { FamilyLimit, Period, Policy, Sharing }
+import ./request { Family, Terms, Timing }
+import ./samples { date, oclock, parish_of }
+
+pub data Scene { parish: Parish, today: Date }
+
+pub fn shifted(from: Date, days: Int) -> Date {
+  from.plus_days(days) else panic("the tests' dates are far from the calendar's ends")
+}
+
+fn pick<T: Copy>(edit rng: Rng, choices: [T]) -> T { choices[rng.below(choices.size)] }
+
+// The first day of each week that has Masses, in order.
+fn random_weeks(edit rng: Rng) -> List<Date> {
+  first =
+    date(pick(edit rng, ["2027-03-04", "2027-03-29", "2027-04-27", "2027-12-29", "2028-02-26"]))
+  if rng.below(2) == 0 { return [first] }
+  [first, shifted(first, pick(edit rng, [7, 30, 91, 365]))]
+}
+
+fn random_masses(edit rng: Rng, weeks: [Date]) -> List<Mass> {
+  places: List<Text> = if rng.below(3) == 0 { ["", "Chapel"] } else { [""] }
+  var masses = List<Mass>()
+  for day in weeks.flat_map(first => first.through(shifted(first, 6))) {
+    for hour in 8..=9 {
+      for place in places {
+        if rng.below(3 * places.size) >= 2 { continue }
+        masses.push(Mass {
+          slot: Slot { date: day, time: oclock(hour), place },
+          is_popular: rng.below(2) == 0,
+          reserved_for: if rng.below(10) == 0 { "The parish" } else { none },
+        })
+      }
+    }
+  }
+
+  rng.shuffle(edit masses)
+  masses
+}
+
+fn random_policy(edit rng: Rng) -> Policy {
+  var family_limit = FamilyLimit { popular_masses: rng.below(3), per: pick(edit rng, Period.all) }
+  for family in 0..3 {
+    if rng.below(4) == 0 {
+      family_limit.exceptions[Family("family {family}")] = rng.below(4)
+    }
+  }
+
+  if rng.below(4) == 0 { return Policy { family_limit } }
+  var days = List<Weekday>(), is_daily = rng.below(2) == 0
+  for day in Weekday.all {
+    if is_daily or rng.below(2) == 0 { days.push(day) }
+  }
+
+  Policy { family_limit, sharing: Sharing { max_intentions: 1 + rng.below(3), days } }
+}
+
+fn random_terms(edit rng: Rng, weeks: [Date]) -> Terms {
+  timings: List<Timing> = [:anniversary, :fixed, :flexible(1), :flexible(1), :flexible(3)]
+  Terms {
+    family: Family("family {rng.below(3)}"),
+    received: shifted(weeks[0], rng.below(3) - 10),
+    date: shifted(pick(edit rng, weeks), 1 + rng.below(5)),
+    time: if rng.below(3) == 0 { oclock(8 + rng.below(2)) } else { none },
+    timing: if rng.below(12) == 0 { :flexible(rng.below(400)) } else { pick(edit rng, timings) },
+    may_share: rng.below(2) == 0,
+    may_forward: rng.below(2) == 0,
+  }
+}
+
+// In some, the first days have passed, or the schedule stops short of the last requests.
+fn random_scene(edit rng: Rng) -> Scene {
+  weeks = random_weeks(edit rng)
+  through = shifted(weeks[weeks.size - 1], pick(edit rng, [4, 6, 30, 30]))
+  masses = random_masses(edit rng, weeks).filter(mass => mass.slot.date <= through)
+  var requests = List<Terms>()
+  for _ in 0..rng.below(16 * weeks.size) { requests.push(random_terms(edit rng, weeks)) }
+  var parish = parish_of(masses, requests, random_policy(edit rng))
+  parish.schedule.through = through
+  Scene { parish, today: shifted(weeks[0], pick(edit rng, [-1, -1, -1, 2])) }
+}
+
+// Several for each seed, since the cases that matter most are rare.
+pub fn random_scenes(seed: u32, count: Size = 5) -> List<Scene> {
+  var rng = random.new(seed), scenes = List<Scene>()
+  for _ in 0..count { scenes.push(random_scene(edit rng)) }
+  scenes
+}
