@@ -2,7 +2,9 @@
 import random
 import ./book { Book, Parish, plan }
 import ./calendar { Mass }
-import ./model { best_slot, open_masses, outcome_without_mass, queue_of, seats_of, suits }
+import ./model {
+  best_slot, one_could_step_aside, open_masses, outcome_without_mass, queue_of, seats_of, suits,
+}
 import ./policy { FamilyLimit, Policy }
 import ./random_parishes { Scene, random_scenes }
 import ./request { Offering, Terms }
@@ -60,6 +62,16 @@ test "a request gets the best Mass that is open at its turn, and others move onl
       } else if after.outcomes[turn] is not :placed(_) {
         expect after.outcomes[..turn] == before.outcomes
       }
+    }
+  }
+}
+
+test "nobody is turned away if one request could step aside for them" (seed: u32) {
+  for scene in random_scenes(seed) {
+    books = scene.growing_books()
+    for turn, request in queue_of(scene.parish.requests) {
+      if books[turn + 1].outcomes[turn] is :placed(_) { continue }
+      expect not one_could_step_aside(books[turn], request.terms)
     }
   }
 }

@@ -112,3 +112,17 @@ pub fn outcome_without_mass(book: Book, terms: Terms) -> Outcome {
     if wanted.any(mass => has_room(book, seats, terms, mass)) { :family_limit } else { :full }
   )
 }
+
+// Whether this request could have the Mass of one that has no promise and somewhere else to go.
+pub fn one_could_step_aside(book: Book, terms: Terms) -> Bool {
+  seats = seats_of(book)
+  for at, seat in seats {
+    others = seats[..at] + seats[at + 1..]
+    if seat.terms.promise is not none or not is_open(book, others, terms, seat.mass) { continue }
+    if not open_masses(book, others + [Seat { terms, mass: seat.mass }], seat.terms).is_empty() {
+      return true
+    }
+  }
+
+  false
+}

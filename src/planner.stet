@@ -57,9 +57,21 @@ fn place_directly(edit ledger: Ledger, request: Size, choices: [Size]) -> Bool {
 type Search {
   choices: List<List<Size>>,
   turns: List<Size>,  // Each request's place in the order of priority.
-  // Requests that were tried since anyone last moved. Skipping them keeps a full calendar from
-  // being searched again for every request that doesn't fit.
+  // The requests that have been asked to step aside, or tried in a chain, since anyone last moved.
+  // Skipping them keeps a full calendar from being searched again for each one that doesn't fit.
+  asked: Set<Question> = Set(),
   tried: Set<Size> = Set(),
+}
+
+// A request that gives a popular Mass to another family gets that part of its share back, so it may
+// be able to step aside for them when it couldn't for its own.
+data Question { rival: Size, is_for_own_family: Bool }
+
+fn question(ledger: Ledger, rival: Size, request: Size) -> Question {
+  Question {
+    rival,
+    is_for_own_family: ledger.entries[rival].terms.family == ledger.entries[request].terms.family,
+  }
 }
 
 fn Search.new(ledger: Ledger, order: [Size]) -> Search {
@@ -69,11 +81,11 @@ fn Search.new(ledger: Ledger, order: [Size]) -> Search {
 }
 
 // The requests that might give up a Mass to this one. Those that came last are asked first.
-fn Search.rivals(self, ledger: Ledger, request: Size) -> List<Size> {
+fn Search.rivals(self, ledger: Ledger, request: Size, is_new: fn(Size) -> Bool) -> List<Size> {
   var rivals = List<Size>()
   for mass in @choices[request] {
     for rival in ledger.requests_at[mass] {
-      if not @tried.has(rival) { rivals.push(rival) }
+      if is_new(rival) { rivals.push(rival) }
     }
   }
 
@@ -86,10 +98,24 @@ fn repeat_hand_over(edit ledger: Ledger, giver: Size, receiver: Size) {
   if not ledger.hand_over(giver, receiver) { panic("the ledger was in this state before") }
 }
 
-// Places a request by moving others within their own wishes, or returns false and moves nobody.
-// In a chain, each request takes the Mass of the next, and the last has to find an open one. The
-// search is breadth first, so that it moves few people.
-fn Search.make_room(edit self, edit ledger: Ledger, request: Size) -> Bool {
+// Gives a request the Mass of another that can move to an open one, or returns false.
+fn Search.move_one(edit self, edit ledger: Ledger, request: Size) -> Bool {
+  claim ledger.continues(old ledger)
+
+  for rival in @rivals(ledger, request, each => not @asked.has(question(ledger, each, request))) {
+    if not ledger.hand_over(rival, request) { continue }
+    if place_directly(edit ledger, rival, @choices[rival]) { return true }
+    repeat_hand_over(edit ledger, request, rival)
+    _ = @asked.add(question(ledger, rival, request))
+  }
+
+  false
+}
+
+// Places a request at the head of a chain, in which each takes the Mass of the next and the last
+// finds an open one, or returns false. The search is breadth first, so that it moves few people. It
+// tries a request in just one chain, so under a family limit or sharing it can miss another.
+fn Search.move_several(edit self, edit ledger: Ledger, request: Size) -> Bool {
   claim ledger.continues(old ledger)
 
   var chains = Deque<List<Size>>()
@@ -98,12 +124,9 @@ fn Search.make_room(edit self, edit ledger: Ledger, request: Size) -> Bool {
     for link in 1..chain.size { repeat_hand_over(edit ledger, chain[link], chain[link - 1]) }
 
     last = chain[chain.size - 1]
-    if place_directly(edit ledger, last, @choices[last]) {
-      @tried.clear()
-      return true
-    }
+    if place_directly(edit ledger, last, @choices[last]) { return true }
 
-    for rival in @rivals(ledger, last) {
+    for rival in @rivals(ledger, last, each => not @tried.has(each)) {
       if chain.has(rival) or not ledger.hand_over(rival, last) { continue }
       repeat_hand_over(edit ledger, last, rival)
       _ = @tried.add(rival)
@@ -116,6 +139,19 @@ fn Search.make_room(edit self, edit ledger: Ledger, request: Size) -> Bool {
   }
 
   false
+}
+
+// Places a request by moving others within their own wishes, or returns false and moves nobody.
+fn Search.make_room(edit self, edit ledger: Ledger, request: Size) -> Bool {
+  claim ledger.continues(old ledger)
+
+  if not @move_one(edit ledger, request) and not @move_several(edit ledger, request) {
+    return false
+  }
+
+  @asked.clear()
+  @tried.clear()
+  true
 }
 
 // Takes the requests that have no promise in turn. One that has a Mass may be moved for a later

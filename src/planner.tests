@@ -1,5 +1,6 @@
 import ./calendar { Slot }
 import ./policy { Policy }
+import ./request { Family }
 import ./samples { asks, date, in_march, mass, oclock, popular, sharing, slot, strict }
 
 fn seats(masses: [Mass], requests: [Terms], policy: Policy = strict()) -> List<Slot?> {
@@ -84,4 +85,20 @@ test "a share that a move frees goes to the request that was turned away first" 
   requests = [asks("Ng", 7, :flexible(1)), asks("Ng", 14), asks("Roy", 7), asks("Diaz", 14)]
   expect seats([popular(7), mass(8), popular(14)], requests)
     == [slot(8), slot(14, 10), slot(7, 10), none]
+}
+
+test "a request that couldn't step aside for its own family is still asked for another" {
+  requests = [asks("Ng", 7, :flexible(1)), asks("Ng", 7), asks("Roy", 7)]
+  expect seats([popular(7), popular(8)], requests) == [slot(8, 10), none, slot(7, 10)]
+}
+
+test "an anniversary doesn't lose to an ordinary request because another was turned away" {
+  at_eight = Terms { ..asks("Ng", 7, :anniversary), time: oclock(8) }
+  requests = [
+    asks("Ng", 7, :anniversary),
+    at_eight,
+    Terms { ..at_eight, family: Family("Roy") },
+    asks("Diaz", 7),
+  ]
+  expect seats([popular(7, 8), popular(7, 10)], requests) == [slot(7, 10), none, slot(7, 8), none]
 }
