@@ -2,14 +2,15 @@
 // the book, which has one outcome for each request.
 import time { Date }
 import ./calendar { Schedule, Slot }
+import ./fairness { Inputs, is_fair }
 import ./ledger { Ledger }
-import ./ledger_lemmas { are_distinct, counts_carry_over }
+import ./ledger_lemmas { are_distinct, fairness_carries_over, limits_carry_over }
 import ./outcome { Outcome, outcome_of }
 import ./planner
 import ./policy { Policy }
 import ./promises { Broken, Conflict }
 import ./request { Promise, Request, Terms }
-import ./rules { keeps_every_rule }
+import ./rules { is_allowed }
 import ./wording { long_slot }
 
 pub data Parish { schedule: Schedule, policy: Policy, requests: List<Request> }
@@ -35,13 +36,23 @@ pub type Book {
   pub readonly today: Date,
   pub readonly outcomes: List<Outcome>,
 }
-  claim keeps_every_rule(
+  claim is_allowed(
     @parish.schedule.masses,
     @parish.policy,
     @today,
     @parish.requests.map(request => request.terms),
     @outcomes,
   )
+  claim is_fair(@parish.inputs(@today), @outcomes)
+
+spec fn Parish.inputs(self, today: Date) -> Inputs {
+  Inputs {
+    schedule: @schedule,
+    policy: @policy,
+    today,
+    requests: @requests.map(request => request.terms),
+  }
+}
 
 // Only Masses after `today` are given out.
 pub fn plan(take parish: Parish, today: Date) -> Book {
@@ -97,16 +108,17 @@ fn check_masses(schedule: Schedule) {
 
 // This is given the requests' terms alone, so that it can't see an offering.
 fn decide(schedule: Schedule, policy: Policy, requests: [Terms], today: Date) -> List<Outcome> {
-  claim if succeeds {
-    keeps_every_rule(schedule.masses, policy, today, requests, result)
-  }
+  spec inputs = Inputs { schedule, policy, today, requests }
+  claim if succeeds { is_allowed(schedule.masses, policy, today, requests, result) }
+  claim if succeeds { is_fair(inputs, result) }
 
   check_masses(schedule)
   var ledger = Ledger(schedule, policy, today, requests)
   promises.keep_all(edit ledger)
   planner.place_all(edit ledger)
   outcomes = List<Outcome>.filled_by(requests.size, request => outcome_of(ledger, request))
-  proof counts_carry_over(ledger, requests, outcomes)
+  proof limits_carry_over(inputs, outcomes, ledger)
+  proof fairness_carries_over(inputs, outcomes, ledger)
   outcomes
 }
 

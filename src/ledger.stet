@@ -23,12 +23,12 @@ pub type Ledger {
   shares_used: Map<Share, Int>,
 }
   // A request is only at a Mass that its donor would accept. It's the Mass that was promised, or
-  // with no promise, one that is still to come.
+  // with no promise, one that is still to come, for a date that the schedule reaches.
   claim every entry in @entries {
     if entry.mass is some(mass) {
       mass < @masses.size
         and entry.terms.accepts(@masses[mass].slot)
-        and is_due(entry.terms, @masses[mass].slot, @today)
+        and is_due(entry.terms, @masses[mass].slot, @today, @through)
     }
   }
   // No Mass has more intentions than the policy allows.
@@ -51,8 +51,9 @@ pub type Ledger {
     (@shares_used.get(share) else 0) == use_of(share, @entries, @masses, @policy.family_limit.per)
   }
 
-spec fn is_due(terms: Terms, slot: Slot, today: Date) -> Bool {
-  if terms.promise is some(promise) { promise.decision == :mass(slot) } else { slot.date > today }
+spec fn is_due(terms: Terms, slot: Slot, today: Date, through: Date) -> Bool {
+  promise = terms.promise else return slot.date > today and terms.date <= through
+  promise.decision == :mass(slot)
 }
 
 pub spec fn Entry.is_at(self, mass: Int) -> Bool { @mass is some(at) and at == mass }
@@ -73,10 +74,47 @@ pub spec fn use_of(share: Share, entries: [Entry], masses: [Mass], per: Period) 
 
 spec fn lists_exactly(requests: [Size], entries: [Entry], mass: Int) -> Bool {
   requests.size == load(entries, mass)
-    and every i in requests { i < entries.size }
+    and every i in requests { i < entries.size and entries[i].is_at(mass) }
+    and every a, i in requests {
+      every b, j in requests {
+        if a != b { i != j }
+      }
+    }
     and every i, entry in entries {
       if entry.is_at(mass) { requests.has(i) }
     }
+}
+
+// These say what `refusal` finds for a request with no promise, from the entries alone.
+pub spec fn Ledger.is_open(self, terms: Terms, mass: Int) -> Bool {
+  @suits(terms, mass) and @could_hold(terms, mass) and @has_share_left(terms, mass)
+}
+
+pub spec fn Ledger.suits(self, terms: Terms, mass: Int) -> Bool {
+  0 <= mass < @masses.size
+    and terms.accepts(@masses[mass].slot)
+    and @masses[mass].slot.date > @today
+    and terms.date <= @through
+}
+
+pub spec fn Ledger.could_hold(self, terms: Terms, mass: Int) -> Bool {
+  0 <= mass < @masses.size
+    and load(@entries, mass) < @policy.capacity(@masses[mass])
+    and every entry in @entries {
+      if entry.is_at(mass) { terms.may_share and entry.terms.may_share }
+    }
+}
+
+pub spec fn Ledger.has_share_left(self, terms: Terms, mass: Int) -> Bool {
+  wanted = @masses.get(mass) else return false
+  limit = @policy.family_limit
+  share = Share { family: terms.family, period: limit.per.number_of(wanted.slot.date) }
+  not wanted.is_popular
+    or use_of(share, @entries, @masses, limit.per) < limit.share_of(terms.family)
+}
+
+pub spec fn Ledger.has_nothing_for(self, terms: Terms) -> Bool {
+  every mass in 0..@masses.size { not @is_open(terms, mass) }
 }
 
 // Since `earlier`, requests have only been placed or moved, and no promised one has lost its Mass.
@@ -92,6 +130,7 @@ pub spec fn Ledger.has_inputs_of(self, other: Ledger) -> Bool {
   @masses == other.masses
     and identical(@policy, other.policy)
     and @today == other.today
+    and @through == other.through
     and @entries.size == other.entries.size
     and every i, entry in @entries { entry.terms == other.entries[i].terms }
 }
@@ -123,6 +162,10 @@ fn Ledger.share_at(self, request: Size, mass: Size) -> Share {
 }
 
 fn Ledger.has_room(self, request: Size, mass: Size) -> Bool {
+  require request < @entries.size
+
+  claim result == @could_hold(@entries[request].terms, mass)
+
   others = @requests_at[mass]
   if others.size >= @policy.capacity(@masses[mass]) { return false }
   others.is_empty()
@@ -130,6 +173,10 @@ fn Ledger.has_room(self, request: Size, mass: Size) -> Bool {
 }
 
 fn Ledger.is_within_share(self, request: Size, mass: Size) -> Bool {
+  require request < @entries.size
+
+  claim result == @has_share_left(@entries[request].terms, mass)
+
   if not @masses[mass].is_popular { return true }
   share = @share_at(request, mass)
   (@shares_used.get(share) else 0) < @policy.family_limit.share_of(share.family)
@@ -137,6 +184,17 @@ fn Ledger.is_within_share(self, request: Size, mass: Size) -> Bool {
 
 // Why a request that has no Mass can't have this one, or none if it can.
 pub fn Ledger.refusal(self, request: Size, mass: Size) -> Refusal? {
+  spec asked = @entries[request].terms
+  claim if asked.promise is none {
+    match result {
+      none => @is_open(asked, mass)
+      some(:family_limit) =>
+        @suits(asked, mass) and @could_hold(asked, mass) and not @has_share_left(asked, mass)
+      some(:no_room) => @suits(asked, mass) and not @could_hold(asked, mass)
+      else => not @suits(asked, mass)
+    }
+  }
+
   slot = @masses[mass].slot
   terms = @entries[request].terms
   if not terms.accepts(slot) { return :not_wanted }

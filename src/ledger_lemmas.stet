@@ -1,9 +1,10 @@
-// Carries the ledger's two counting rules over to the outcomes that are read from it.
+// Carries what is known of a ledger over to the outcomes that are read from it.
 import ./calendar { Mass }
+import ./fairness { Inputs, is_fair }
 import ./ledger { Entry, Ledger, Share, load, use_of }
-import ./outcome { Outcome, reports }
+import ./outcome { Outcome, explains, reports }
 import ./request { Family, Terms }
-import ./rules { is_popular_in, limits_families, shares_by_policy }
+import ./rules { is_popular_in, limits_families, popular_count, shares_by_policy }
 
 pub spec fn are_distinct(masses: [Mass]) -> Bool {
   every i, mass in masses {
@@ -13,20 +14,62 @@ pub spec fn are_distinct(masses: [Mass]) -> Bool {
   }
 }
 
-pub proof fn counts_carry_over(ledger: Ledger, requests: [Terms], outcomes: [Outcome]) {
-  require are_distinct(ledger.masses)
-  require outcomes.size == ledger.entries.size and requests.size == ledger.entries.size
-  require every i, outcome in outcomes {
-    reports(outcome, ledger, i) and requests[i] == ledger.entries[i].terms
-  }
+// The ledger was made from these inputs, and the outcomes were read from it.
+pub spec fn describes(inputs: Inputs, outcomes: [Outcome], ledger: Ledger) -> Bool {
+  are_distinct(ledger.masses)
+    and inputs.schedule.masses == ledger.masses
+    and inputs.schedule.through == ledger.through
+    and identical(inputs.policy, ledger.policy)
+    and inputs.today == ledger.today
+    and outcomes.size == ledger.entries.size
+    and inputs.requests.size == ledger.entries.size
+    and every i, outcome in outcomes {
+      reports(outcome, ledger, i) and inputs.requests[i] == ledger.entries[i].terms
+    }
+}
+
+pub proof fn limits_carry_over(inputs: Inputs, outcomes: [Outcome], ledger: Ledger) {
+  require describes(inputs, outcomes, ledger)
 
   claim shares_by_policy(ledger.masses, ledger.policy, outcomes)
-  claim limits_families(ledger.masses, ledger.policy, requests, outcomes)
+  claim limits_families(ledger.masses, ledger.policy, inputs.requests, outcomes)
+
+  counts_carry_over(inputs, outcomes, ledger)
+}
+
+pub proof fn fairness_carries_over(inputs: Inputs, outcomes: [Outcome], ledger: Ledger) {
+  require describes(inputs, outcomes, ledger)
+  require every i, terms in inputs.requests { explains(outcomes[i], ledger, terms) }
+
+  claim is_fair(inputs, outcomes)
+
+  prove every i, terms in inputs.requests {
+    if terms.promise is none { inputs.has_grounds(outcomes, terms, outcomes[i]) }
+  } by {
+    room_carries_over(inputs, outcomes, ledger, terms)
+  }
+}
+
+proof fn room_carries_over(inputs: Inputs, outcomes: [Outcome], ledger: Ledger, terms: Terms) {
+  require describes(inputs, outcomes, ledger)
+
+  claim every at, mass in ledger.masses {
+    inputs.suits(terms, mass) == ledger.suits(terms, at)
+      and inputs.has_room(outcomes, terms, mass) == ledger.could_hold(terms, at)
+      and inputs.has_share_left(outcomes, terms, mass) == ledger.has_share_left(terms, at)
+  }
+
+  counts_carry_over(inputs, outcomes, ledger)
+}
+
+proof fn counts_carry_over(inputs: Inputs, outcomes: [Outcome], ledger: Ledger) {
+  require describes(inputs, outcomes, ledger)
 
   spec masses = ledger.masses
+  spec per = ledger.policy.family_limit.per
 
   // No two Masses have one slot, so counting by slot is the same as counting by position.
-  prove every at, mass in masses {
+  claim every at, mass in masses {
     outcomes.count(outcome => outcome == :placed(mass.slot)) == load(ledger.entries, at)
   } by {
     counts_match(
@@ -37,19 +80,16 @@ pub proof fn counts_carry_over(ledger: Ledger, requests: [Terms], outcomes: [Out
     )
   }
 
-  spec per = ledger.policy.family_limit.per
-  prove every family: Family {
+  claim every family: Family {
     every period: Int {
-      range_list(0, outcomes.size).count(
-        i => requests.get(i)?.family == family
-          and is_popular_in(period, outcomes.get(i), masses, ledger.policy)
-      ) == use_of(Share { family, period }, ledger.entries, masses, per)
+      popular_count(family, period, masses, ledger.policy, inputs.requests, outcomes)
+        == use_of(Share { family, period }, ledger.entries, masses, per)
     }
   } by {
     counts_match(
       range_list(0, outcomes.size),
       ledger.entries,
-      i => requests.get(i)?.family == family
+      i => inputs.requests.get(i)?.family == family
         and is_popular_in(period, outcomes.get(i), masses, ledger.policy),
       entry => entry.counts_toward(Share { family, period }, masses, per),
     )

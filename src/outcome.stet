@@ -1,6 +1,7 @@
 // What becomes of a request.
 import ./calendar { Slot }
 import ./ledger { Ledger }
+import ./request { Terms }
 
 // Why a request has no Mass. Only the parish's lack of a place is a ground for forwarding. The
 // other reasons may pass by themselves, or come from a mistyped date that someone should look at.
@@ -15,6 +16,11 @@ pub table Reason  | allows_forwarding: Bool | words: Str {
 pub type Outcome = placed(Slot) | forwarded | waiting(Reason)
 
 fn reason_for(ledger: Ledger, request: Size) -> Reason {
+  spec asked = ledger.entries[request].terms
+  claim if asked.promise is none {
+    ledger.has_nothing_for(asked) and result == ground(ledger, asked)
+  }
+
   var is_over_limit = false, has_full_mass = false
   for mass in 0..ledger.masses.size {
     match ledger.refusal(request, mass) else panic("a request was passed over for an open Mass") {
@@ -33,6 +39,7 @@ fn reason_for(ledger: Ledger, request: Size) -> Reason {
 // Reads a request's outcome from a finished ledger.
 pub fn outcome_of(ledger: Ledger, request: Size) -> Outcome {
   claim reports(result, ledger, request)
+  claim explains(result, ledger, ledger.entries[request].terms)
 
   entry = ledger.entries[request]
   if entry.mass is some(mass) { return :placed(ledger.masses[mass].slot) }
@@ -50,4 +57,25 @@ pub spec fn reports(outcome: Outcome, ledger: Ledger, request: Int) -> Bool {
     :waiting(_) => entry.mass is none
       and not (entry.terms.may_forward and entry.terms.promise?.decision == :forwarding)
   }
+}
+
+// A new request goes without only if nothing is open, and is told why.
+pub spec fn explains(outcome: Outcome, ledger: Ledger, terms: Terms) -> Bool {
+  if outcome is :placed(_) or terms.promise is not none { return true }
+  reason = ground(ledger, terms)
+  ledger.has_nothing_for(terms)
+    and outcome
+      == if terms.may_forward and reason.allows_forwarding { :forwarded } else { :waiting(reason) }
+}
+
+pub spec fn ground(ledger: Ledger, terms: Terms) -> Reason {
+  if not terms.reaches_past(ledger.today) { return :date_passed }
+  if terms.reaches_past(ledger.through) { return :beyond_schedule }
+  if any mass in 0..ledger.masses.size {
+    ledger.suits(terms, mass) and ledger.could_hold(terms, mass)
+  } {
+    return :family_limit
+  }
+
+  if any mass in 0..ledger.masses.size { ledger.suits(terms, mass) } { :full } else { :no_mass }
 }

@@ -1,4 +1,4 @@
-// What a book guarantees, in terms of what the parish supplied and what it gets back. In each rule,
+// What a book never does, in terms of what the parish supplied and what it gets back. In each rule,
 // `outcomes[i]` is what became of `requests[i]`.
 import time { Date }
 import ./calendar { Mass }
@@ -6,7 +6,7 @@ import ./outcome { Outcome }
 import ./policy { Policy }
 import ./request { Family, Terms }
 
-pub spec fn keeps_every_rule(
+pub spec fn is_allowed(
   masses: [Mass],
   policy: Policy,
   today: Date,
@@ -66,12 +66,25 @@ pub spec fn limits_families(
 ) -> Bool {
   every family: Family {
     every period: Int {
-      range_list(0, outcomes.size).count(
-        i => requests.get(i)?.family == family
-          and is_popular_in(period, outcomes.get(i), masses, policy)
-      ) <= policy.family_limit.share_of(family)
+      popular_count(family, period, masses, policy, requests, outcomes)
+        <= policy.family_limit.share_of(family)
     }
   }
+}
+
+// How many intentions a family has at the popular Masses of one period.
+pub spec fn popular_count(
+  family: Family,
+  period: Int,
+  masses: [Mass],
+  policy: Policy,
+  requests: [Terms],
+  outcomes: [Outcome],
+) -> Int {
+  range_list(0, outcomes.size).count(
+    i => requests.get(i)?.family == family
+      and is_popular_in(period, outcomes.get(i), masses, policy)
+  )
 }
 
 pub spec fn is_popular_in(period: Int, outcome: Outcome?, masses: [Mass], policy: Policy) -> Bool {

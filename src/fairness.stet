@@ -1,0 +1,66 @@
+// When a request may go without a Mass. The rules in rules.stet alone would allow a book in which
+// everyone waits. In each function, `outcomes[i]` is what became of `requests[i]`.
+import time { Date }
+import ./calendar { Mass, Schedule }
+import ./outcome { Outcome }
+import ./policy { Policy }
+import ./request { Terms }
+import ./rules { popular_count }
+
+// All that a book is planned from.
+pub spec data Inputs { schedule: Schedule, policy: Policy, today: Date, requests: List<Terms> }
+
+pub spec fn is_fair(inputs: Inputs, outcomes: [Outcome]) -> Bool {
+  outcomes.size == inputs.requests.size and every i, terms in inputs.requests {
+    if terms.promise is none { inputs.has_grounds(outcomes, terms, outcomes[i]) }
+  }
+}
+
+// A request goes without only if no Mass is open to it, and the reason that it's given is true.
+// It's forwarded exactly when its donor agreed and the parish lacks a place.
+pub spec fn Inputs.has_grounds(self, outcomes: [Outcome], terms: Terms, outcome: Outcome) -> Bool {
+  if outcome is :placed(_) { return terms.date <= @schedule.through }
+  if not @has_nothing_for(outcomes, terms) { return false }
+
+  last_day = terms.date.day_number() + if terms.timing is :flexible(days) { days } else { 0 }
+  if last_day <= @today.day_number() { return outcome == :waiting(:date_passed) }
+  if last_day > @schedule.through.day_number() { return outcome == :waiting(:beyond_schedule) }
+  if every mass in @schedule.masses { not @suits(terms, mass) } {
+    return outcome == :waiting(:no_mass)
+  }
+
+  if terms.may_forward { return outcome is :forwarded }
+  if any mass in @schedule.masses { @suits(terms, mass) and @has_room(outcomes, terms, mass) } {
+    outcome == :waiting(:family_limit)
+  } else {
+    outcome == :waiting(:full)
+  }
+}
+
+// Whether no Mass could take one more request with these terms.
+pub spec fn Inputs.has_nothing_for(self, outcomes: [Outcome], terms: Terms) -> Bool {
+  every mass in @schedule.masses {
+    not (@suits(terms, mass)
+      and @has_room(outcomes, terms, mass)
+      and @has_share_left(outcomes, terms, mass))
+  }
+}
+
+// The donor accepts this Mass, it's still to come, and the schedule reaches the date asked for.
+pub spec fn Inputs.suits(self, terms: Terms, mass: Mass) -> Bool {
+  terms.accepts(mass.slot) and mass.slot.date > @today and terms.date <= @schedule.through
+}
+
+pub spec fn Inputs.has_room(self, outcomes: [Outcome], terms: Terms, mass: Mass) -> Bool {
+  outcomes.count(outcome => outcome == :placed(mass.slot)) < @policy.capacity(mass)
+    and every i, outcome in outcomes {
+      if outcome == :placed(mass.slot) { terms.may_share and @requests.get(i)?.may_share == true }
+    }
+}
+
+pub spec fn Inputs.has_share_left(self, outcomes: [Outcome], terms: Terms, mass: Mass) -> Bool {
+  period = @policy.family_limit.per.number_of(mass.slot.date)
+  not mass.is_popular
+    or popular_count(terms.family, period, @schedule.masses, @policy, @requests, outcomes)
+      < @policy.family_limit.share_of(terms.family)
+}
