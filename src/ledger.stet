@@ -117,6 +117,11 @@ pub spec fn Ledger.has_nothing_for(self, terms: Terms) -> Bool {
   every mass in 0..@masses.size { not @is_open(terms, mass) }
 }
 
+// There's nothing left to do for a request that has a promise or a Mass, or to which none is open.
+pub spec fn Ledger.is_settled(self, entry: Entry) -> Bool {
+  entry.terms.promise is not none or entry.mass is not none or @has_nothing_for(entry.terms)
+}
+
 // Since `earlier`, requests have only been placed or moved, and no promised one has lost its Mass.
 pub spec fn Ledger.continues(self, earlier: Ledger) -> Bool {
   @has_inputs_of(earlier) and every i, entry in @entries {
@@ -124,6 +129,23 @@ pub spec fn Ledger.continues(self, earlier: Ledger) -> Bool {
       entry.mass == earlier.entries[i].mass
     }
   }
+}
+
+// Since `earlier`, this request has been placed if `is_added`, and no other has gained or lost a
+// Mass.
+pub spec fn Ledger.adds(self, request: Int, is_added: Bool, earlier: Ledger) -> Bool {
+  @continues(earlier) and every i, entry in @entries {
+    (entry.mass is not none) == (earlier.entries[i].mass is not none or (is_added and i == request))
+  }
+}
+
+// The entries after two requests have traded their Masses.
+pub spec fn traded(entries: [Entry], a: Int, b: Int) -> [Entry] {
+  first = entries.get(a) else return entries
+  second = entries.get(b) else return entries
+  entries
+    .with_item_at(a, Entry { ..first, mass: second.mass })
+    .with_item_at(b, Entry { ..second, mass: first.mass })
 }
 
 pub spec fn Ledger.has_inputs_of(self, other: Ledger) -> Bool {
@@ -223,6 +245,11 @@ pub fn Ledger.place(edit self, request: Size, mass: Size) -> Refusal? {
       old @entries
     }
 
+  // A placement never opens a Mass to anyone.
+  claim every terms: Terms {
+    if (old self).has_nothing_for(terms) { @has_nothing_for(terms) }
+  }
+
   if @refusal(request, mass) is some(refusal) { return refusal }
   share = @share_at(request, mass)
   if @masses[mass].is_popular { @shares_used[share] = (@shares_used.get(share) else 0) + 1 }
@@ -248,6 +275,7 @@ pub fn Ledger.hand_over(edit self, giver: Size, receiver: Size) -> Bool {
   require @is_placed(giver) and not @is_placed(receiver)
 
   claim @continues(old self)
+  claim @entries == if result { traded(old @entries, giver, receiver) } else { old @entries }
 
   if @entries[giver].terms.promise is not none { return false }
   mass = @entries[giver].mass else panic("the giver is placed")

@@ -38,6 +38,8 @@ fn reason_for(ledger: Ledger, request: Size) -> Reason {
 
 // Reads a request's outcome from a finished ledger.
 pub fn outcome_of(ledger: Ledger, request: Size) -> Outcome {
+  proved require every entry in ledger.entries { ledger.is_settled(entry) }
+
   claim reports(result, ledger, request)
   claim explains(result, ledger, ledger.entries[request].terms)
 

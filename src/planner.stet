@@ -1,12 +1,15 @@
 // Chooses a Mass for each request. The ledger enforces the rules, and this decides who goes first
 // and which of the allowed Masses is best.
 import ./calendar { Mass }
-import ./ledger { Ledger }
+import ./ledger { Entry, Ledger, traded }
 import ./request { Terms }
 
 // Anniversaries come first, and then the requests that were received earliest. The sort is stable,
 // so requests of the same day stay in the order they were listed.
 fn priority_order(ledger: Ledger) -> List<Size> {
+  claim every request in 0..ledger.entries.size { result.has(request) }
+  claim every request in result { request < ledger.entries.size }
+
   List<Size>.filled_by(ledger.entries.size, at => at).sorted_by(request => {
     terms = ledger.entries[request].terms
     (terms.timing is not :anniversary, terms.received)
@@ -16,6 +19,8 @@ fn priority_order(ledger: Ledger) -> List<Size> {
 // The Masses that a donor would accept, best first: the nearest date, then the time that was asked
 // for, then one that isn't popular, which spares the family's share, and then the earliest.
 fn choices_for(terms: Terms, masses: [Mass]) -> List<Size> {
+  claim are_choices(result, terms, masses)
+
   var choices = List<Size>()
   for at, mass in masses {
     if terms.accepts(mass.slot) { choices.push(at) }
@@ -32,8 +37,21 @@ fn choices_for(terms: Terms, masses: [Mass]) -> List<Size> {
   })
 }
 
+spec fn are_choices(choices: [Size], terms: Terms, masses: [Mass]) -> Bool {
+  every at, mass in masses {
+    if terms.accepts(mass.slot) { choices.has(at) }
+  }
+}
+
 // The best of the choices that the request can have. A Mass of its own comes before a shared one.
 fn best_open(ledger: Ledger, request: Size, choices: [Size]) -> Size? {
+  require request < ledger.entries.size
+
+  spec asked = ledger.entries[request].terms
+  claim if result is none and asked.promise is none {
+    every mass in choices { not ledger.is_open(asked, mass) }
+  }
+
   var shared: Size? = none
   for mass in choices {
     if ledger.refusal(request, mass) is not none { continue }
@@ -46,7 +64,18 @@ fn best_open(ledger: Ledger, request: Size, choices: [Size]) -> Size? {
 
 // Returns false if none of the choices is open.
 fn place_directly(edit ledger: Ledger, request: Size, choices: [Size]) -> Bool {
-  claim ledger.continues(old ledger)
+  require request < ledger.entries.size
+
+  spec asked = (old ledger).entries[request].terms
+  claim ledger.adds(request, result, old ledger)
+  claim if not result { identical(ledger, old ledger) }
+  claim if not result and asked.promise is none and are_choices(choices, asked, ledger.masses) {
+    ledger.has_nothing_for(asked)
+  }
+
+  claim every terms: Terms {
+    if (old ledger).has_nothing_for(terms) { ledger.has_nothing_for(terms) }
+  }
 
   mass = best_open(ledger, request, choices) else return false
   if ledger.place(request, mass) is not none { panic("the ledger said that this Mass was open") }
@@ -75,6 +104,11 @@ fn question(ledger: Ledger, rival: Size, request: Size) -> Question {
 }
 
 fn Search.new(ledger: Ledger, order: [Size]) -> Search {
+  claim result.choices.size == ledger.entries.size
+  claim every i, entry in ledger.entries {
+    are_choices(result.choices[i], entry.terms, ledger.masses)
+  }
+
   var turns = List<Size>.filled(order.size, 0)
   for turn, request in order { turns[request] = turn }
   Search { choices: ledger.entries.map(entry => choices_for(entry.terms, ledger.masses)), turns }
@@ -93,16 +127,70 @@ fn Search.rivals(self, ledger: Ledger, request: Size, is_new: fn(Size) -> Bool) 
 }
 
 fn repeat_hand_over(edit ledger: Ledger, giver: Size, receiver: Size) {
+  require ledger.is_placed(giver) and not ledger.is_placed(receiver)
+
   claim ledger.continues(old ledger)
+  claim ledger.entries == traded(old ledger.entries, giver, receiver)
 
   if not ledger.hand_over(giver, receiver) { panic("the ledger was in this state before") }
 }
 
+// Gives each request of a chain the Mass of the next, which leaves the last without one.
+fn follow(edit ledger: Ledger, chain: [Size]) {
+  require not ledger.is_placed(chain[0])
+
+  claim ledger.continues(old ledger)
+  claim has_gap(ledger.entries, old ledger.entries, chain[0], chain[chain.size - 1])
+  claim retraced(ledger.entries, chain, chain.size) == old ledger.entries
+
+  for link in 1..chain.size {
+    invariant ledger.continues(old ledger)
+    invariant has_gap(ledger.entries, old ledger.entries, chain[0], chain[link - 1])
+    invariant retraced(ledger.entries, chain, link) == old ledger.entries
+
+    repeat_hand_over(edit ledger, chain[link], chain[link - 1])
+  }
+}
+
+// Undoes `follow`.
+fn retrace(edit ledger: Ledger, chain: [Size]) {
+  claim ledger.continues(old ledger)
+  claim ledger.entries == retraced(old ledger.entries, chain, chain.size)
+
+  for link in reverse 1..chain.size {
+    invariant ledger.continues(old ledger)
+    invariant retraced(ledger.entries, chain, link)
+      == retraced(old ledger.entries, chain, chain.size)
+
+    repeat_hand_over(edit ledger, chain[link - 1], chain[link])
+  }
+}
+
+// If `gap` found a Mass, those with one would be the newcomer and all who had one before.
+spec fn has_gap(entries: [Entry], before: [Entry], newcomer: Int, gap: Int) -> Bool {
+  entries.size == before.size and every i, entry in entries {
+    (entry.mass is not none or i == gap) == (before[i].mass is not none or i == newcomer)
+  }
+}
+
+// The entries once the first `count` requests of a chain have given back the Masses that they took.
+spec fn retraced(entries: [Entry], chain: [Size], count: Int) -> [Entry] {
+  decreases count
+
+  if count <= 1 or count > chain.size { return entries }
+  retraced(traded(entries, chain[count - 2], chain[count - 1]), chain, count - 1)
+}
+
 // Gives a request the Mass of another that can move to an open one, or returns false.
 fn Search.move_one(edit self, edit ledger: Ledger, request: Size) -> Bool {
-  claim ledger.continues(old ledger)
+  require not ledger.is_placed(request)
+
+  claim ledger.adds(request, result, old ledger) and @choices == old @choices
+  claim result or ledger.entries == old ledger.entries
 
   for rival in @rivals(ledger, request, each => not @asked.has(question(ledger, each, request))) {
+    invariant ledger.continues(old ledger) and ledger.entries == old ledger.entries
+
     if not ledger.hand_over(rival, request) { continue }
     if place_directly(edit ledger, rival, @choices[rival]) { return true }
     repeat_hand_over(edit ledger, request, rival)
@@ -116,26 +204,33 @@ fn Search.move_one(edit self, edit ledger: Ledger, request: Size) -> Bool {
 // finds an open one, or returns false. The search is breadth first, so that it moves few people. It
 // tries a request in just one chain, so under a family limit or sharing it can miss another.
 fn Search.move_several(edit self, edit ledger: Ledger, request: Size) -> Bool {
-  claim ledger.continues(old ledger)
+  require not ledger.is_placed(request)
+
+  claim ledger.adds(request, result, old ledger) and @choices == old @choices
+  claim result or ledger.entries == old ledger.entries
 
   var chains = Deque<List<Size>>()
   chains.push_back([request])
   while chains.pop_front() is some(chain) {
-    for link in 1..chain.size { repeat_hand_over(edit ledger, chain[link], chain[link - 1]) }
+    invariant ledger.continues(old ledger) and ledger.entries == old ledger.entries
+    invariant every each in chains.items() { each.first() == request }
 
+    follow(edit ledger, chain)
     last = chain[chain.size - 1]
     if place_directly(edit ledger, last, @choices[last]) { return true }
 
+    spec wound = ledger.entries
     for rival in @rivals(ledger, last, each => not @tried.has(each)) {
+      invariant ledger.continues(old ledger) and ledger.entries == wound
+      invariant every each in chains.items() { each.first() == request }
+
       if chain.has(rival) or not ledger.hand_over(rival, last) { continue }
       repeat_hand_over(edit ledger, last, rival)
       _ = @tried.add(rival)
       chains.push_back(chain + [rival])
     }
 
-    for link in reverse 1..chain.size {
-      repeat_hand_over(edit ledger, chain[link - 1], chain[link])
-    }
+    retrace(edit ledger, chain)
   }
 
   false
@@ -143,7 +238,10 @@ fn Search.move_several(edit self, edit ledger: Ledger, request: Size) -> Bool {
 
 // Places a request by moving others within their own wishes, or returns false and moves nobody.
 fn Search.make_room(edit self, edit ledger: Ledger, request: Size) -> Bool {
-  claim ledger.continues(old ledger)
+  require not ledger.is_placed(request)
+
+  claim ledger.adds(request, result, old ledger) and @choices == old @choices
+  claim result or ledger.entries == old ledger.entries
 
   if not @move_one(edit ledger, request) and not @move_several(edit ledger, request) {
     return false
@@ -158,10 +256,20 @@ fn Search.make_room(edit self, edit ledger: Ledger, request: Size) -> Bool {
 // one, but always to another Mass that its donor accepts.
 pub fn place_all(edit ledger: Ledger) {
   claim ledger.continues(old ledger)
+  claim every entry in ledger.entries { ledger.is_settled(entry) }
 
   order = priority_order(ledger)
   var search = Search(ledger, order), unplaced = List<Size>()
-  for request in order {
+  spec choices = search.choices
+  for turn, request in order {
+    invariant ledger.continues(old ledger) and search.choices == choices
+    invariant every each in order[..turn] { ledger.is_settled(ledger.entries[each]) }
+    invariant every each in order[..turn] {
+      ledger.entries[each].terms.promise is not none or ledger.is_placed(each) or unplaced.has(each)
+    }
+
+    invariant every each in unplaced { each < ledger.entries.size }
+
     if ledger.entries[request].terms.promise is not none { continue }
     if place_directly(edit ledger, request, search.choices[request]) { continue }
     if not search.make_room(edit ledger, request) {
@@ -169,12 +277,43 @@ pub fn place_all(edit ledger: Ledger) {
       continue
     }
 
-    // A move can free a family's share, or open a Mass to sharing. Those who were turned away have
-    // the first claim on that.
-    for earlier in unplaced {
-      if not ledger.is_placed(earlier) {
-        _ = place_directly(edit ledger, earlier, search.choices[earlier])
+    search.offer_again(edit ledger, unplaced)
+  }
+}
+
+// A move can free a family's share, or open a Mass to sharing. Those who were turned away have the
+// first claim on that.
+fn Search.offer_again(self, edit ledger: Ledger, unplaced: [Size]) {
+  proved require @choices.size == ledger.entries.size
+  proved require every i, entry in ledger.entries {
+    are_choices(@choices[i], entry.terms, ledger.masses)
+  }
+
+  proved require every request in unplaced { request < ledger.entries.size }
+
+  claim ledger.continues(old ledger)
+  claim every i, entry in ledger.entries {
+    if (old ledger).entries[i].mass is not none {
+      entry.mass is not none
+    } else {
+      entry.mass is none or unplaced.has(i)
+    }
+  }
+
+  claim every request in unplaced { ledger.is_settled(ledger.entries[request]) }
+
+  for at, request in unplaced {
+    invariant ledger.continues(old ledger)
+    invariant every i, entry in ledger.entries {
+      if (old ledger).entries[i].mass is not none {
+        entry.mass is not none
+      } else {
+        entry.mass is none or unplaced.has(i)
       }
     }
+
+    invariant every each in unplaced[..at] { ledger.is_settled(ledger.entries[each]) }
+
+    if not ledger.is_placed(request) { _ = place_directly(edit ledger, request, @choices[request]) }
   }
 }
