@@ -2,9 +2,11 @@
 // the book, which has one outcome for each request.
 import time { Date }
 import ./calendar { Schedule, Slot }
-import ./fairness { Inputs, is_fair }
+import ./fairness { Inputs, is_fair, respects_priority }
 import ./ledger { Ledger }
-import ./ledger_lemmas { are_distinct, fairness_carries_over, limits_carry_over }
+import ./ledger_lemmas {
+  are_distinct, fairness_carries_over, priority_carries_over, rules_carry_over,
+}
 import ./outcome { Outcome, outcome_of }
 import ./planner
 import ./policy { Policy }
@@ -44,6 +46,7 @@ pub type Book {
     @outcomes,
   )
   claim is_fair(@parish.inputs(@today), @outcomes)
+  claim respects_priority(@parish.inputs(@today), @outcomes)
 
 spec fn Parish.inputs(self, today: Date) -> Inputs {
   Inputs {
@@ -110,15 +113,18 @@ fn check_masses(schedule: Schedule) {
 fn decide(schedule: Schedule, policy: Policy, requests: [Terms], today: Date) -> List<Outcome> {
   spec inputs = Inputs { schedule, policy, today, requests }
   claim if succeeds { is_allowed(schedule.masses, policy, today, requests, result) }
-  claim if succeeds { is_fair(inputs, result) }
+  claim if succeeds {
+    is_fair(inputs, result) and respects_priority(inputs, result)
+  }
 
   check_masses(schedule)
   var ledger = Ledger(schedule, policy, today, requests)
   promises.keep_all(edit ledger)
   planner.place_all(edit ledger)
   outcomes = List<Outcome>.filled_by(requests.size, request => outcome_of(ledger, request))
-  proof limits_carry_over(inputs, outcomes, ledger)
+  proof rules_carry_over(inputs, outcomes, ledger)
   proof fairness_carries_over(inputs, outcomes, ledger)
+  proof priority_carries_over(inputs, outcomes, ledger)
   outcomes
 }
 

@@ -5,7 +5,7 @@ import ./calendar { Mass, Schedule }
 import ./outcome { Outcome }
 import ./policy { Policy }
 import ./request { Terms }
-import ./rules { popular_count }
+import ./rules { is_allowed, popular_count }
 
 // All that a book is planned from.
 pub spec data Inputs { schedule: Schedule, policy: Policy, today: Date, requests: List<Terms> }
@@ -14,6 +14,35 @@ pub spec fn is_fair(inputs: Inputs, outcomes: [Outcome]) -> Bool {
   outcomes.size == inputs.requests.size and every i, terms in inputs.requests {
     if terms.promise is none { inputs.has_grounds(outcomes, terms, outcomes[i]) }
   }
+}
+
+// Nobody goes without because of a request with lower priority.
+pub spec fn respects_priority(inputs: Inputs, outcomes: [Outcome]) -> Bool {
+  every i, terms in inputs.requests {
+    if terms.promise is none and outcomes.get(i) is not some(:placed(_)) {
+      any earlier: List<Outcome> { inputs.shuts_out(earlier, i, outcomes) }
+    }
+  }
+}
+
+// `earlier` is a book within the rules that already has no Mass for this request, though it places
+// only requests that go before it. Those all keep a place in `outcomes`, if not at the same Mass.
+pub spec fn Inputs.shuts_out(self, earlier: [Outcome], request: Int, outcomes: [Outcome]) -> Bool {
+  terms = @requests.get(request) else return false
+  is_allowed(@schedule.masses, @policy, @today, @requests, earlier)
+    and @has_nothing_for(earlier, terms)
+    and every i, other in @requests {
+      if earlier[i] is :placed(_) {
+        goes_before(other, i, terms, request) and outcomes.get(i) is some(:placed(_))
+      }
+    }
+}
+
+// Promises come first, then anniversaries, then the date received, and then the place in the list.
+pub spec fn goes_before(a: Terms, a_at: Int, b: Terms, b_at: Int) -> Bool {
+  if a.promise is not none { return true }
+  if (a.timing is :anniversary) != (b.timing is :anniversary) { return a.timing is :anniversary }
+  a.received < b.received or (a.received == b.received and a_at < b_at)
 }
 
 // A request goes without only if no Mass is open to it, and the reason that it's given is true.

@@ -131,6 +131,12 @@ pub spec fn Ledger.continues(self, earlier: Ledger) -> Bool {
   }
 }
 
+pub spec fn Ledger.keeps_places_of(self, earlier: Ledger) -> Bool {
+  @continues(earlier) and every i, entry in @entries {
+    if earlier.entries[i].mass is not none { entry.mass is not none }
+  }
+}
+
 // Since `earlier`, this request has been placed if `is_added`, and no other has gained or lost a
 // Mass.
 pub spec fn Ledger.adds(self, request: Int, is_added: Bool, earlier: Ledger) -> Bool {

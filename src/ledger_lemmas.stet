@@ -1,10 +1,12 @@
 // Carries what is known of a ledger over to the outcomes that are read from it.
 import ./calendar { Mass }
-import ./fairness { Inputs, is_fair }
+import ./fairness { Inputs, is_fair, respects_priority }
 import ./ledger { Entry, Ledger, Share, load, use_of }
 import ./outcome { Outcome, explains, reports }
+import ./promises { is_kept }
 import ./request { Family, Terms }
-import ./rules { is_popular_in, limits_families, popular_count, shares_by_policy }
+import ./rules { is_allowed, is_popular_in, popular_count }
+import ./turns { had_its_turn, was_turn_of }
 
 pub spec fn are_distinct(masses: [Mass]) -> Bool {
   every i, mass in masses {
@@ -28,11 +30,11 @@ pub spec fn describes(inputs: Inputs, outcomes: [Outcome], ledger: Ledger) -> Bo
     }
 }
 
-pub proof fn limits_carry_over(inputs: Inputs, outcomes: [Outcome], ledger: Ledger) {
+pub proof fn rules_carry_over(inputs: Inputs, outcomes: [Outcome], ledger: Ledger) {
   require describes(inputs, outcomes, ledger)
+  require every entry in ledger.entries { is_kept(entry) }
 
-  claim shares_by_policy(ledger.masses, ledger.policy, outcomes)
-  claim limits_families(ledger.masses, ledger.policy, inputs.requests, outcomes)
+  claim is_allowed(inputs.schedule.masses, inputs.policy, inputs.today, inputs.requests, outcomes)
 
   counts_carry_over(inputs, outcomes, ledger)
 }
@@ -48,6 +50,49 @@ pub proof fn fairness_carries_over(inputs: Inputs, outcomes: [Outcome], ledger: 
   } by {
     room_carries_over(inputs, outcomes, ledger, terms)
   }
+}
+
+pub proof fn priority_carries_over(inputs: Inputs, outcomes: [Outcome], ledger: Ledger) {
+  require describes(inputs, outcomes, ledger)
+  require every request, entry in ledger.entries {
+    if entry.terms.promise is none and entry.mass is none { had_its_turn(ledger, request) }
+  }
+
+  claim respects_priority(inputs, outcomes)
+
+  prove every request in 0..ledger.entries.size {
+    every earlier: Ledger {
+      if was_turn_of(earlier, request, ledger) {
+        any book: List<Outcome> { inputs.shuts_out(book, request, outcomes) }
+      }
+    }
+  } by {
+    turn_carries_over(inputs, outcomes, ledger, request, earlier)
+  }
+}
+
+proof fn turn_carries_over(
+  inputs: Inputs,
+  outcomes: [Outcome],
+  ledger: Ledger,
+  request: Int,
+  earlier: Ledger,
+) {
+  require describes(inputs, outcomes, ledger) and was_turn_of(earlier, request, ledger)
+
+  claim any book: List<Outcome> { inputs.shuts_out(book, request, outcomes) }
+
+  spec so_far = earlier.entries.map(entry => outcome_so_far(entry, earlier.masses))
+  prove describes(inputs, so_far, earlier)
+  rules_carry_over(inputs, so_far, earlier)
+  room_carries_over(inputs, so_far, earlier, inputs.requests[request])
+  prove inputs.shuts_out(so_far, request, outcomes)
+}
+
+// The reason doesn't matter here, since no rule in `is_allowed` reads it.
+spec fn outcome_so_far(entry: Entry, masses: [Mass]) -> Outcome {
+  if entry.mass is some(at) and masses.get(at) is some(mass) { return :placed(mass.slot) }
+  if entry.terms.may_forward { :forwarded } else { :waiting(:full) }
 }
 
 proof fn room_carries_over(inputs: Inputs, outcomes: [Outcome], ledger: Ledger, terms: Terms) {

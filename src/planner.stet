@@ -2,13 +2,18 @@
 // and which of the allowed Masses is best.
 import ./calendar { Mass }
 import ./ledger { Entry, Ledger, traded }
+import ./promises { is_kept }
 import ./request { Terms }
+import ./turns { had_its_turn, is_ahead, turns_stand, was_turn_of }
 
 // Anniversaries come first, and then the requests that were received earliest. The sort is stable,
 // so requests of the same day stay in the order they were listed.
 fn priority_order(ledger: Ledger) -> List<Size> {
   claim every request in 0..ledger.entries.size { result.has(request) }
   claim every request in result { request < ledger.entries.size }
+  claim every turn, request in result {
+    every earlier in result[..turn] { is_ahead(ledger, earlier, request) }
+  }
 
   List<Size>.filled_by(ledger.entries.size, at => at).sorted_by(request => {
     terms = ledger.entries[request].terms
@@ -103,11 +108,13 @@ fn question(ledger: Ledger, rival: Size, request: Size) -> Question {
   }
 }
 
+spec fn Search.fits(self, ledger: Ledger) -> Bool {
+  @choices.size == ledger.entries.size
+    and every i, entry in ledger.entries { are_choices(@choices[i], entry.terms, ledger.masses) }
+}
+
 fn Search.new(ledger: Ledger, order: [Size]) -> Search {
-  claim result.choices.size == ledger.entries.size
-  claim every i, entry in ledger.entries {
-    are_choices(result.choices[i], entry.terms, ledger.masses)
-  }
+  claim result.fits(ledger)
 
   var turns = List<Size>.filled(order.size, 0)
   for turn, request in order { turns[request] = turn }
@@ -255,61 +262,87 @@ fn Search.make_room(edit self, edit ledger: Ledger, request: Size) -> Bool {
 // Takes the requests that have no promise in turn. One that has a Mass may be moved for a later
 // one, but always to another Mass that its donor accepts.
 pub fn place_all(edit ledger: Ledger) {
+  proved require every entry in ledger.entries {
+    is_kept(entry) and (entry.mass is none or entry.terms.promise is not none)
+  }
+
   claim ledger.continues(old ledger)
   claim every entry in ledger.entries { ledger.is_settled(entry) }
+  claim every request, entry in ledger.entries {
+    if entry.terms.promise is none and entry.mass is none { had_its_turn(ledger, request) }
+  }
 
   order = priority_order(ledger)
   var search = Search(ledger, order), unplaced = List<Size>()
-  spec choices = search.choices
   for turn, request in order {
-    invariant ledger.continues(old ledger) and search.choices == choices
-    invariant every each in order[..turn] { ledger.is_settled(ledger.entries[each]) }
-    invariant every each in order[..turn] {
-      ledger.entries[each].terms.promise is not none or ledger.is_placed(each) or unplaced.has(each)
+    invariant ledger.continues(old ledger) and search.fits(ledger)
+    invariant every each in unplaced {
+      order[..turn].has(each)
+        and ledger.is_settled(ledger.entries[each])
+        and had_its_turn(ledger, each)
     }
 
-    invariant every each in unplaced { each < ledger.entries.size }
+    invariant every each, entry in ledger.entries {
+      if entry.terms.promise is none {
+        order[..turn].has(each) == (entry.mass is not none or unplaced.has(each))
+      }
+    }
 
     if ledger.entries[request].terms.promise is not none { continue }
-    if place_directly(edit ledger, request, search.choices[request]) { continue }
-    if not search.make_room(edit ledger, request) {
+    spec before = ledger
+    if not search.take_turn(edit ledger, request, unplaced) {
+      prove was_turn_of(before, request, ledger)
       unplaced.push(request)
-      continue
     }
 
-    search.offer_again(edit ledger, unplaced)
+    proof turns_stand(before, ledger)
   }
+}
+
+// Places a request, or returns false and changes nothing. `unplaced` were turned away before it.
+fn Search.take_turn(edit self, edit ledger: Ledger, request: Size, unplaced: [Size]) -> Bool {
+  require not ledger.is_placed(request)
+  proved require @fits(ledger) and ledger.entries[request].terms.promise is none
+  proved require every each in unplaced {
+    each < ledger.entries.size and ledger.is_settled(ledger.entries[each])
+  }
+
+  claim ledger.keeps_places_of(old ledger) and @fits(ledger)
+  claim if result {
+    ledger.is_placed(request)
+  } else {
+    ledger.entries == old ledger.entries
+      and (old ledger).has_nothing_for(ledger.entries[request].terms)
+  }
+
+  claim every i, entry in ledger.entries {
+    entry.mass is none or (old ledger).is_placed(i) or i == request or unplaced.has(i)
+  }
+
+  claim every each in unplaced { ledger.is_settled(ledger.entries[each]) }
+
+  if place_directly(edit ledger, request, @choices[request]) { return true }
+  if not @make_room(edit ledger, request) { return false }
+  @offer_again(edit ledger, unplaced)
+  true
 }
 
 // A move can free a family's share, or open a Mass to sharing. Those who were turned away have the
 // first claim on that.
 fn Search.offer_again(self, edit ledger: Ledger, unplaced: [Size]) {
-  proved require @choices.size == ledger.entries.size
-  proved require every i, entry in ledger.entries {
-    are_choices(@choices[i], entry.terms, ledger.masses)
-  }
+  proved require @fits(ledger) and every request in unplaced { request < ledger.entries.size }
 
-  proved require every request in unplaced { request < ledger.entries.size }
-
-  claim ledger.continues(old ledger)
+  claim ledger.keeps_places_of(old ledger)
   claim every i, entry in ledger.entries {
-    if (old ledger).entries[i].mass is not none {
-      entry.mass is not none
-    } else {
-      entry.mass is none or unplaced.has(i)
-    }
+    entry.mass is none or (old ledger).is_placed(i) or unplaced.has(i)
   }
 
   claim every request in unplaced { ledger.is_settled(ledger.entries[request]) }
 
   for at, request in unplaced {
-    invariant ledger.continues(old ledger)
+    invariant ledger.keeps_places_of(old ledger)
     invariant every i, entry in ledger.entries {
-      if (old ledger).entries[i].mass is not none {
-        entry.mass is not none
-      } else {
-        entry.mass is none or unplaced.has(i)
-      }
+      entry.mass is none or (old ledger).is_placed(i) or unplaced.has(i)
     }
 
     invariant every each in unplaced[..at] { ledger.is_settled(ledger.entries[each]) }

@@ -102,3 +102,16 @@ test "an anniversary doesn't lose to an ordinary request because another was tur
   ]
   expect seats([popular(7, 8), popular(7, 10)], requests) == [slot(7, 10), none, slot(7, 8), none]
 }
+
+// This is an open question in NOTES.md.
+test "a share that an anniversary gives up by changing its hour stays with the Mass that it left" {
+  masses = [mass(7, 8), popular(7, 10), popular(14)]
+  anniversaries = [
+    sharer(asks("Roy", 7, :anniversary)),
+    sharer(asks("Ng", 7, :anniversary)),
+    asks("Ng", 14, :anniversary),
+  ]
+  expect seats(masses, anniversaries, sharing(2)) == [slot(7, 8), slot(7, 10), none]
+  expect seats(masses, anniversaries + [asks("Ng", 7)], sharing(2))
+    == [slot(7, 8), slot(7, 8), none, slot(7, 10)]
+}

@@ -33,6 +33,10 @@ fn keep(edit ledger: Ledger, request: Size) -> Conflict? {
 // Fails if a promise can't be kept, since only a person can take one back.
 pub fn keep_all(edit ledger: Ledger) {
   claim ledger.has_inputs_of(old ledger)
+  claim every i, entry in ledger.entries {
+    if entry.terms.promise is none { entry.mass == (old ledger).entries[i].mass }
+  }
+
   claim if succeeds {
     every entry in ledger.entries { is_kept(entry) }
   }
