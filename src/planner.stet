@@ -1,7 +1,7 @@
 // Chooses a Mass for each request. The ledger enforces the rules, and this decides who goes first
 // and which of the allowed Masses is best.
 import ./calendar { Mass }
-import ./ledger { Entry, Ledger, traded }
+import ./ledger { Entry, Ledger, load, traded }
 import ./promises { is_kept }
 import ./request { Terms }
 import ./turns { had_its_turn, is_ahead, turns_stand, was_turn_of }
@@ -43,8 +43,37 @@ fn choices_for(terms: Terms, masses: [Mass]) -> List<Size> {
 }
 
 spec fn are_choices(choices: [Size], terms: Terms, masses: [Mass]) -> Bool {
+  opaque
   every at, mass in masses {
     if terms.accepts(mass.slot) { choices.has(at) }
+  }
+    and every at in choices { at < masses.size }
+    and every rank, at in choices {
+      every better in choices[..rank] { not is_nearer(masses[at], masses[better], terms) }
+    }
+}
+
+// Whether `a` meets a donor's wish better than `b`, by the order in NOTES.md.
+spec fn is_nearer(a: Mass, b: Mass, terms: Terms) -> Bool {
+  a_days = (a.slot.date.day_number() - terms.date.day_number()).abs()
+  b_days = (b.slot.date.day_number() - terms.date.day_number()).abs()
+  if a_days != b_days { return a_days < b_days }
+  if (terms.time == a.slot.time) != (terms.time == b.slot.time) { return terms.time == a.slot.time }
+  if a.is_popular != b.is_popular { return b.is_popular }
+  a.slot.date < b.slot.date or (a.slot.date == b.slot.date and a.slot.time < b.slot.time)
+}
+
+// This Mass is open and no other open one is better. A Mass alone is better than any shared one.
+spec fn is_best(ledger: Ledger, terms: Terms, mass: Int) -> Bool {
+  is_empty = load(ledger.entries, mass) == 0
+  ledger.is_open(terms, mass) and every at, other in ledger.masses {
+    if ledger.is_open(terms, at) {
+      if (load(ledger.entries, at) == 0) == is_empty {
+        not is_nearer(other, ledger.masses[mass], terms)
+      } else {
+        is_empty
+      }
+    }
   }
 }
 
@@ -53,12 +82,19 @@ fn best_open(ledger: Ledger, request: Size, choices: [Size]) -> Size? {
   require request < ledger.entries.size
 
   spec asked = ledger.entries[request].terms
-  claim if result is none and asked.promise is none {
-    every mass in choices { not ledger.is_open(asked, mass) }
+  claim if asked.promise is none and are_choices(choices, asked, ledger.masses) {
+    if result is some(mass) { is_best(ledger, asked, mass) } else { ledger.has_nothing_for(asked) }
   }
 
   var shared: Size? = none
-  for mass in choices {
+  for rank, mass in choices {
+    invariant if asked.promise is none {
+      choices[..rank].first_where(each => ledger.is_open(asked, each)) == shared
+        and every each in choices[..rank] {
+          not ledger.is_open(asked, each) or load(ledger.entries, each) > 0
+        }
+    }
+
     if ledger.refusal(request, mass) is not none { continue }
     if ledger.requests_at[mass].is_empty() { return mass }
     if shared is none { shared = mass }
@@ -69,13 +105,17 @@ fn best_open(ledger: Ledger, request: Size, choices: [Size]) -> Size? {
 
 // Returns false if none of the choices is open.
 fn place_directly(edit ledger: Ledger, request: Size, choices: [Size]) -> Bool {
-  require request < ledger.entries.size
+  require not ledger.is_placed(request)
 
   spec asked = (old ledger).entries[request].terms
   claim ledger.adds(request, result, old ledger)
   claim if not result { identical(ledger, old ledger) }
-  claim if not result and asked.promise is none and are_choices(choices, asked, ledger.masses) {
-    ledger.has_nothing_for(asked)
+  claim if asked.promise is none and are_choices(choices, asked, ledger.masses) {
+    if ledger.entries[request].mass is some(mass) {
+      is_best(old ledger, asked, mass)
+    } else {
+      ledger.has_nothing_for(asked)
+    }
   }
 
   claim every terms: Terms {
