@@ -47,6 +47,13 @@ pub type Book {
   )
   claim is_fair(@parish.inputs(@today), @outcomes)
   claim respects_priority(@parish.inputs(@today), @outcomes)
+  claim are_distinct(@parish.schedule.masses) and have_distinct_ids(@parish.requests)
+
+pub spec fn have_distinct_ids(requests: [Request]) -> Bool {
+  every i, request in requests {
+    every earlier in requests[..i] { earlier.id != request.id }
+  }
+}
 
 spec fn Parish.inputs(self, today: Date) -> Inputs {
   Inputs {
@@ -61,6 +68,14 @@ spec fn Parish.inputs(self, today: Date) -> Inputs {
 pub fn plan(take parish: Parish, today: Date) -> Book {
   claim if succeeds {
     identical(result.parish, old parish) and result.today == today
+  }
+
+  // A parish is refused only if it lists something twice, or the rules allow no book for it at all.
+  spec given = old parish
+  claim if are_distinct(given.schedule.masses)
+      and have_distinct_ids(given.requests)
+      and given.inputs(today).allow_a_book() {
+    succeeds
   }
 
   check_ids(parish.requests)
@@ -93,6 +108,8 @@ pub fn Book.unrecorded_count(self) -> Int {
 }
 
 fn check_ids(requests: [Request]) {
+  claim succeeds == have_distinct_ids(requests)
+
   var ids = Set<Text>()
   for request in requests {
     if not ids.add(request.id) { fail Problem.repeated_request(request.id) }
@@ -101,7 +118,7 @@ fn check_ids(requests: [Request]) {
 
 // A Mass that was listed twice could be given to two donors who both asked to have it alone.
 fn check_masses(schedule: Schedule) {
-  claim if succeeds { are_distinct(schedule.masses) }
+  claim succeeds == are_distinct(schedule.masses)
 
   var slots = Set<Slot>()
   for mass in schedule.masses {
@@ -117,8 +134,11 @@ fn decide(schedule: Schedule, policy: Policy, requests: [Terms], today: Date) ->
     is_fair(inputs, result) and respects_priority(inputs, result)
   }
 
+  claim if are_distinct(schedule.masses) and inputs.allow_a_book() { succeeds }
+
   check_masses(schedule)
   var ledger = Ledger(schedule, policy, today, requests)
+  prove ledger.entries.map(entry => entry.terms) == requests
   promises.keep_all(edit ledger)
   planner.place_all(edit ledger)
   outcomes = List<Outcome>.filled_by(requests.size, request => outcome_of(ledger, request))

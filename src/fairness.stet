@@ -93,3 +93,10 @@ pub spec fn Inputs.has_share_left(self, outcomes: [Outcome], terms: Terms, mass:
     or popular_count(terms.family, period, @schedule.masses, @policy, @requests, outcomes)
       < @policy.family_limit.share_of(terms.family)
 }
+
+// Whether there is any way to keep the promises within the rules.
+pub spec fn Inputs.allow_a_book(self) -> Bool {
+  any outcomes: List<Outcome> {
+    is_allowed(@schedule.masses, @policy, @today, @requests, outcomes)
+  }
+}

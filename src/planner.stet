@@ -2,7 +2,7 @@
 // and which of the allowed Masses is best.
 import ./calendar { Mass }
 import ./ledger { Entry, Ledger, load, traded }
-import ./promises { is_kept }
+import ./promises { has_only_promises, is_kept }
 import ./request { Terms }
 import ./turns { had_its_turn, is_ahead, turns_stand, was_turn_of }
 
@@ -302,9 +302,7 @@ fn Search.make_room(edit self, edit ledger: Ledger, request: Size) -> Bool {
 // Takes the requests that have no promise in turn. One that has a Mass may be moved for a later
 // one, but always to another Mass that its donor accepts.
 pub fn place_all(edit ledger: Ledger) {
-  proved require every entry in ledger.entries {
-    is_kept(entry) and (entry.mass is none or entry.terms.promise is not none)
-  }
+  proved require has_only_promises(ledger) and every entry in ledger.entries { is_kept(entry) }
 
   claim ledger.continues(old ledger)
   claim every entry in ledger.entries { ledger.is_settled(entry) }

@@ -1,5 +1,11 @@
 // Enters earlier decisions in a new ledger, ahead of every other request.
-import ./ledger { Entry, Ledger }
+part promises_lemmas
+
+import ./calendar { Slot }
+import ./ledger { Entry, Ledger, Share }
+import ./outcome { Outcome }
+import ./request { Terms }
+import ./rules { is_allowed, is_popular_in }
 
 // Why a promise no longer fits the schedule, the policy or the request.
 pub table Conflict | words: Str {
@@ -17,11 +23,50 @@ pub spec fn is_kept(entry: Entry) -> Bool {
   if promise.decision is :forwarding { entry.terms.may_forward } else { entry.mass is not none }
 }
 
+// Whether these outcomes would keep the ledger's promises, and every other rule.
+pub spec fn is_way(outcomes: [Outcome], ledger: Ledger) -> Bool {
+  is_allowed(
+    ledger.masses,
+    ledger.policy,
+    ledger.today,
+    ledger.entries.map(entry => entry.terms),
+    outcomes,
+  )
+}
+
+pub spec fn has_only_promises(ledger: Ledger) -> Bool {
+  every entry in ledger.entries { entry.mass is none or entry.terms.promise is not none }
+}
+
 fn keep(edit ledger: Ledger, request: Size) -> Conflict? {
+  require not ledger.is_placed(request)
+  proved require has_only_promises(ledger)
+
+  claim ledger.has_inputs_of(old ledger) and has_only_promises(ledger)
+  claim every i, entry in ledger.entries {
+    if i == request {
+      result is not none or is_kept(entry)
+    } else {
+      entry == (old ledger).entries[i]
+    }
+  }
+
+  claim every outcomes: List<Outcome> {
+    if is_way(outcomes, old ledger) { result is none }
+  }
+
   terms = ledger.entries[request].terms
   promise = try terms.promise
   :mass(slot) = promise.decision else return if terms.may_forward { none } else { :not_permitted }
   mass = ledger.masses.find_where(mass => mass.slot == slot) else return :no_such_mass
+  prove every outcomes: List<Outcome> {
+    if is_way(outcomes, ledger) {
+      terms.accepts(slot) and ledger.could_hold(terms, mass) and ledger.has_share_left(terms, mass)
+    }
+  } by {
+    promise_fits(outcomes, ledger, request, terms, mass, slot)
+  }
+
   match try ledger.place(request, mass) {
     :not_wanted => :not_wanted
     :no_room => :no_room
@@ -32,16 +77,25 @@ fn keep(edit ledger: Ledger, request: Size) -> Conflict? {
 
 // Fails if a promise can't be kept, since only a person can take one back.
 pub fn keep_all(edit ledger: Ledger) {
-  claim ledger.has_inputs_of(old ledger)
-  claim every i, entry in ledger.entries {
-    if entry.terms.promise is none { entry.mass == (old ledger).entries[i].mass }
-  }
+  proved require every entry in ledger.entries { entry.mass is none }
 
+  claim ledger.has_inputs_of(old ledger) and has_only_promises(ledger)
   claim if succeeds {
     every entry in ledger.entries { is_kept(entry) }
   }
 
+  claim every outcomes: List<Outcome> {
+    if is_way(outcomes, old ledger) { succeeds }
+  }
+
   for request in 0..ledger.entries.size {
+    invariant ledger.has_inputs_of(old ledger) and has_only_promises(ledger)
+    invariant ledger.entries.map(entry => entry.terms)
+      == (old ledger).entries.map(entry => entry.terms)
+    invariant every i, entry in ledger.entries {
+      if i < request { is_kept(entry) } else { entry.mass is none }
+    }
+
     if keep(edit ledger, request) is some(conflict) { fail Broken { request, conflict } }
   }
 }
