@@ -89,6 +89,17 @@ pub fn plan(take parish: Parish, today: Date) -> Book {
 
 // The promise to store in this request's terms before its donor is told, or none if it's waiting.
 pub fn Book.promise_for(self, request: Size) -> Promise? {
+  // It promises just what the book says, so a later book that keeps it says the same.
+  claim match @outcomes[request] {
+    :placed(slot) => result?.decision == :mass(slot)
+    :forwarded => result?.decision == :forwarding
+    :waiting(_) => result is none
+  }
+
+  claim if result is some(promise) {
+    promise.made == (@parish.requests[request].terms.promise?.made else @today)
+  }
+
   if @parish.requests[request].terms.promise is some(earlier) { return earlier }
   match @outcomes[request] {
     :placed(slot) => Promise { decision: :mass(slot), made: @today }
@@ -99,6 +110,11 @@ pub fn Book.promise_for(self, request: Size) -> Promise? {
 
 // How many requests are placed or forwarded with no promise yet, and so may still change.
 pub fn Book.unrecorded_count(self) -> Int {
+  claim result == range_list(0, @outcomes.size).count(
+    at => @parish.requests.get(at)?.terms.promise is none
+      and @outcomes.get(at) is not some(:waiting(_))
+  )
+
   var count = 0
   for at, request in @parish.requests {
     if request.terms.promise is none and @outcomes[at] is not :waiting(_) { count += 1 }

@@ -27,6 +27,8 @@ fn read_record(contents: [u8]?) -> Record {
 }
 
 fn plan_with(take parish: Parish, record: Record, today: Date) -> Book {
+  claim if succeeds { record.is_kept_by(result) }
+
   record.attach_to(edit parish.requests) catch e {
     fail BadInput {
       message: "request {e.id} has a promise, but isn't in requests.csv. {release_hint}",
@@ -52,14 +54,25 @@ pub fn plan(folder: Path, today: Date) -> Book {
   plan_with(parish, read_record(saved), today)
 }
 
+// The record with today's decisions added, and how many of them are new.
+fn with_decisions(before: Record, parish: Parish, today: Date) -> (Record, Int) {
+  // Recording again loses no promise, and changes none.
+  claim if succeeds {
+    every id, promise in before.promises { result.0.promises.get(id) == promise }
+  }
+
+  planned = plan_with(parish, before, today)
+  (Record.of(planned), planned.unrecorded_count())
+}
+
 // Plans the book, and saves its decisions as promises. Returns how many of them are new.
 pub fn record(folder: Path, today: Date) -> Int {
   parish = read_parish(folder)
   var new_promises = 0
   io.update("{folder}/promises.json", saved => {
-    planned = plan_with(parish, read_record(saved), today)
-    new_promises = planned.unrecorded_count()
-    Record.of(planned).to_bytes()
+    (after, count) = with_decisions(read_record(saved), parish, today)
+    new_promises = count
+    after.to_bytes()
   })
 
   new_promises
@@ -69,8 +82,7 @@ pub fn record(folder: Path, today: Date) -> Int {
 pub fn release(folder: Path, id: Str) {
   io.update("{folder}/promises.json", saved => {
     var kept = read_record(saved)
-    if not kept.promises.has(id) { fail BadInput { message: "request {id} has no promise" } }
-    kept.promises.retain((each, _) => each != id)
+    if not kept.release(id) { fail BadInput { message: "request {id} has no promise" } }
     kept.to_bytes()
   })
 }
