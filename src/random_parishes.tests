@@ -5,7 +5,7 @@ import time { Date }
 import ./book { Parish }
 import ./calendar { Mass, Slot, Weekday }
 import ./policy { FamilyLimit, Period, Policy, Sharing }
-import ./request { Family, Terms, Timing }
+import ./request { Family, Request, Terms, Timing }
 import ./samples { date, oclock, parish_of }
 
 pub data Scene { parish: Parish, today: Date }
@@ -91,4 +91,23 @@ pub fn random_scenes(seed: u32, count: Size = 5) -> List<Scene> {
   var rng = random.new(seed), scenes = List<Scene>()
   for _ in 0..count { scenes.push(random_scene(edit rng)) }
   scenes
+}
+
+// The requests.csv of a random parish. Its columns aren't in README's order.
+pub fn requests_csv(requests: [Request]) -> Text {
+  var text = "offering,may_forward,may_share,may_move_days,anniversary,time,date,intention,donor,family,received,id\n"
+  for request in requests {
+    terms = request.terms
+    days = if terms.timing is :flexible(days) { "{days}" } else { "" }
+    time = terms.time.map(at => "{at}") else ""
+    text.add("{request.offering},{terms.may_forward},{terms.may_share},{days},")
+    text.add("{terms.timing is :anniversary},{time},{terms.date},{request.intention},")
+    text.add("{request.donor},Family {terms.family.number()},{terms.received},{request.id}\n")
+  }
+
+  text
+}
+
+fn Family.number(self) -> Int {
+  [0, 1, 2].first_where(number => Family("family {number}") == self) else panic("there are three")
 }

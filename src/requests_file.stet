@@ -48,7 +48,39 @@ pub MovableAnniversary is Shown {
 }
 
 pub fn read(text: Str) -> List<Request> {
-  csv.decode<Row>(text, ',', csv.RecordOptions { trim_cells: true }).map(row => row.to_request())
+  // Each row gives one request, and they keep their order.
+  claim if succeeds and rows_of(text) returns rows {
+    result.size == rows.size and every at, row in rows {
+      row.is_read_as(result[at]) and result[at].terms.family == Family(row.family)
+    }
+  }
+
+  rows_of(text).map(row => row.to_request())
+}
+
+fn rows_of(text: Str) -> List<Row> {
+  csv.decode<Row>(text, ',', csv.RecordOptions { trim_cells: true })
+}
+
+// Each cell reaches its own field, and an empty one agrees to nothing.
+spec fn Row.is_read_as(self, request: Request) -> Bool {
+  terms = request.terms
+  days = @may_move_days else 0
+  request.id == @id
+    and request.donor == @donor
+    and request.intention == @intention
+    and request.offering == (@offering else 0)
+    and terms.received == @received
+    and terms.date == @date
+    and terms.time == @time?.time
+    and terms.may_share == (@may_share is some(true))
+    and terms.may_forward == (@may_forward is some(true))
+    and terms.promise is none
+    and match terms.timing {
+      :anniversary => @anniversary is some(true) and days == 0
+      :fixed => @anniversary is not some(true) and days == 0
+      :flexible(allowed) => @anniversary is not some(true) and allowed == days and days > 0
+    }
 }
 
 fn Row.timing(self) -> Timing {
@@ -63,9 +95,9 @@ fn Row.timing(self) -> Timing {
 }
 
 fn Row.to_request(self) -> Request {
+  claim fails == (@anniversary is some(true) and (@may_move_days else 0) > 0)
   claim if succeeds {
-    result.terms.may_share == (@may_share is some(true))
-      and result.terms.may_forward == (@may_forward is some(true))
+    @is_read_as(result) and result.terms.family == Family(@family)
   }
 
   terms = Terms {
@@ -79,4 +111,11 @@ fn Row.to_request(self) -> Request {
   }
 
   Request { id: @id, donor: @donor, intention: @intention, offering: @offering else 0, terms }
+}
+
+// The planner sees only the terms, and a row's offering has no part in them.
+pub proof fn offering_stays_out_of_the_terms(row: Row, offering: Offering?) {
+  claim if row.to_request() returns request {
+    Row { ..row, offering }.to_request().terms == request.terms
+  }
 }

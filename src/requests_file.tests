@@ -1,3 +1,4 @@
+import ./random_parishes { random_scenes, requests_csv }
 import ./samples { asks, oclock }
 
 const header = "id,received,family,donor,intention,date,time,anniversary,may_move_days,may_share,may_forward,offering"
@@ -42,5 +43,20 @@ test "a bad cell is refused with its line and column" {
 test "an anniversary that may move is refused" {
   expect read_row("R1,2027-01-01,Ng,Ann,Tom,2027-03-07,,yes,2,,,") fails MovableAnniversary {
     id: "R1",
+  }
+}
+
+test "requests read back as they were written, whatever is offered" (seed: u32, cents: u32) {
+  for scene in random_scenes(seed) {
+    var requests = copy scene.parish.requests
+    for at, edit request in requests { request.offering = Offering.units(Int(cents) * at) }
+    text = requests_csv(requests)
+
+    // In a file, moving by 0 days means a fixed date.
+    for edit request in requests {
+      if request.terms.timing == :flexible(0) { request.terms.timing = :fixed }
+    }
+
+    expect read(text) == requests
   }
 }
