@@ -9,8 +9,23 @@ pub data Listing { mass: Mass, intentions: List<Text> }
 
 // The Masses from `first` to `last` inclusive, in order, for a website to lay out as it likes.
 pub fn listings(book: Book, first: Date, last: Date) -> List<Listing> {
+  // Each Mass of those dates is listed once.
+  claim is_permutation(
+    result.map(listing => listing.mass),
+    book.parish.schedule.masses.filter(mass => first <= mass.slot.date <= last),
+  )
+
+  // Its intentions are those of the requests that were placed there, each once.
+  claim every listing in result {
+    listing.intentions == intentions_at(listing.mass.slot, book, book.outcomes.size)
+  }
+
   var intentions = Map<Slot, List<Text>>()
   for i, request in book.parish.requests {
+    invariant every slot: Slot {
+      (intentions.get(slot) else []) == intentions_at(slot, book, i)
+    }
+
     if book.outcomes[i] is :placed(slot) {
       intentions.get_or_insert(slot, []).push(request.intention)
     }
@@ -20,6 +35,13 @@ pub fn listings(book: Book, first: Date, last: Date) -> List<Listing> {
     .filter(mass => first <= mass.slot.date <= last)
     .sorted_by(mass => (mass.slot.date, mass.slot.time, mass.slot.place[..]))
     .map(mass => Listing { mass, intentions: intentions.get(mass.slot) else [] })
+}
+
+// The intentions that are placed at this Mass, among the first `count` requests.
+pub spec fn intentions_at(slot: Slot, book: Book, count: Int) -> [Text] {
+  range_list(0, count)
+    .filter(at => book.outcomes.get(at) == :placed(slot))
+    .map(at => book.parish.requests.get(at)?.intention else "")
 }
 
 fn Listing.line(self) -> Text {

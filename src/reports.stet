@@ -12,8 +12,24 @@ fn is_moved(terms: Terms, slot: Slot) -> Bool {
 
 // Whether a request was decided on or after this date. One that is waiting is always current.
 fn is_current(book: Book, request: Size, since: Date?) -> Bool {
+  require request < book.outcomes.size
+
+  claim result == is_due(book, request, since)
+
   promise = book.promise_for(request) else return true
   promise.made >= (since else return true)
+}
+
+// A request is left out of a report only if `since` is later than the day that it was decided.
+pub spec fn is_due(book: Book, at: Int, since: Date?) -> Bool {
+  first = since else return true
+  decided = book.parish.requests.get(at)?.terms.promise?.made else book.today
+  book.outcomes.get(at) is some(:waiting(_)) or decided >= first
+}
+
+// The positions of the requests that are due a letter, in order.
+pub spec fn due_a_letter(book: Book, since: Date?) -> [Int] {
+  range_list(0, book.outcomes.size).filter(at => is_due(book, at, since))
 }
 
 fn placement_lines(book: Book, terms: Terms, slot: Slot) -> List<Text> {
@@ -57,18 +73,33 @@ pub fn confirmation(book: Book, at: Size) -> Text {
 }
 
 // The letters for requests that are waiting, or that were decided on or after `since`.
-pub fn confirmations(book: Book, since: Date? = none) -> Text {
+fn letters_since(book: Book, since: Date?) -> List<Text> {
+  // Each of those requests gets one letter, which is its own.
+  claim result.size == due_a_letter(book, since).size
+  claim every i, at in due_a_letter(book, since) { result[i] == confirmation(book, at) }
+
   var letters = List<Text>()
   for at in 0..book.outcomes.size {
     if is_current(book, at, since) { letters.push(confirmation(book, at)) }
   }
 
+  letters
+}
+
+pub fn confirmations(book: Book, since: Date? = none) -> Text {
+  letters = letters_since(book, since)
   if letters.is_empty() { "There are no letters.\n" } else { letters.join("\n---\n\n") }
 }
 
 // The requests to send elsewhere that were decided on or after `since`.
 pub fn forwarded(book: Book, since: Date? = none) -> List<Request> {
   claim every request in result { request.terms.may_forward }
+
+  // Each forwarded request is listed once, and no other is.
+  spec listed = range_list(0, book.outcomes.size)
+    .filter(at => book.outcomes.get(at) is some(:forwarded) and is_due(book, at, since))
+  claim result.size == listed.size
+    and every i, at in listed { result[i] == book.parish.requests[at] }
 
   var requests = List<Request>()
   for at, request in book.parish.requests {
