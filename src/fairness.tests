@@ -6,10 +6,8 @@ import ./model {
   best_slot, one_could_step_aside, open_masses, outcome_without_mass, queue_of, seats_of, suits,
 }
 import ./policy { FamilyLimit, Policy }
-import ./random_parishes { Scene, random_scenes }
+import ./random_parishes { Scene, random_scenes, scenes_with_and_without_promises }
 import ./request { Offering, Terms }
-
-fn Scene.book(self) -> Book { plan(@parish, @today) }
 
 // The books for none of the queue, its first request, its first two, and so on.
 fn Scene.growing_books(self) -> List<Book> {
@@ -30,10 +28,10 @@ fn placed_ids(book: Book) -> List<Text> {
 }
 
 test "nobody goes without while a Mass could take them, and each is told why" (seed: u32) {
-  for scene in random_scenes(seed) {
+  for scene in scenes_with_and_without_promises(seed) {
     book = scene.book()
     for i, request in book.parish.requests {
-      if book.outcomes[i] is :placed(_) { continue }
+      if book.outcomes[i] is :placed(_) or request.terms.promise is not none { continue }
       expect open_masses(book, seats_of(book), request.terms).is_empty()
       expect book.outcomes[i] == outcome_without_mass(book, request.terms)
     }
@@ -41,7 +39,7 @@ test "nobody goes without while a Mass could take them, and each is told why" (s
 }
 
 test "nobody goes without because of a request with lower priority" (seed: u32) {
-  for scene in random_scenes(seed) {
+  for scene in scenes_with_and_without_promises(seed) {
     placed = placed_ids(scene.book())
     for book in scene.growing_books() {
       for id in placed_ids(book) { expect placed.has(id) }
@@ -52,9 +50,10 @@ test "nobody goes without because of a request with lower priority" (seed: u32) 
 test "a request gets the best Mass that is open at its turn, and others move only if it needs that" (
   seed: u32,
 ) {
-  for scene in random_scenes(seed) {
+  for scene in scenes_with_and_without_promises(seed) {
     books = scene.growing_books()
     for turn, request in queue_of(scene.parish.requests) {
+      if request.terms.promise is not none { continue }
       (before, after) = (books[turn], books[turn + 1])
       if best_slot(before, seats_of(before), request.terms) is some(slot) {
         expect after.outcomes[turn] == :placed(slot)
@@ -67,10 +66,13 @@ test "a request gets the best Mass that is open at its turn, and others move onl
 }
 
 test "nobody is turned away if one request could step aside for them" (seed: u32) {
-  for scene in random_scenes(seed) {
+  for scene in scenes_with_and_without_promises(seed) {
     books = scene.growing_books()
     for turn, request in queue_of(scene.parish.requests) {
-      if books[turn + 1].outcomes[turn] is :placed(_) { continue }
+      if books[turn + 1].outcomes[turn] is :placed(_) or request.terms.promise is not none {
+        continue
+      }
+
       expect not one_could_step_aside(books[turn], request.terms)
     }
   }
@@ -110,7 +112,7 @@ test "with no sharing or family limit, a request is placed whenever any arrangem
 
 test "offerings change nothing" (seed: u32) {
   var rng = random.new(seed)
-  var scenes = random_scenes(seed)
+  var scenes = scenes_with_and_without_promises(seed)
   for edit scene in scenes {
     before = scene.book().outcomes
     for edit request in scene.parish.requests {
@@ -122,7 +124,7 @@ test "offerings change nothing" (seed: u32) {
 }
 
 test "the order of the schedule's Masses changes nothing" (seed: u32) {
-  var scenes = random_scenes(seed)
+  var scenes = scenes_with_and_without_promises(seed)
   for edit scene in scenes {
     before = scene.book().outcomes
     scene.parish.schedule.masses.reverse()
@@ -131,7 +133,7 @@ test "the order of the schedule's Masses changes nothing" (seed: u32) {
 }
 
 test "a book that is planned again with its promises is the same" (seed: u32) {
-  var scenes = random_scenes(seed)
+  var scenes = scenes_with_and_without_promises(seed)
   for edit scene in scenes {
     first = scene.book()
     for i, edit request in scene.parish.requests { request.terms.promise = first.promise_for(i) }

@@ -78,6 +78,18 @@ pub fn is_open(book: Book, seats: [Seat], terms: Terms, mass: Mass) -> Bool {
     and has_share_left(book, seats, terms, mass)
 }
 
+// Whether each seat is within the policy, given all the others.
+pub fn keeps_the_policy(book: Book) -> Bool {
+  seats = seats_of(book)
+  for at, seat in seats {
+    others = seats[..at] + seats[at + 1..]
+    if not has_room(book, others, seat.terms, seat.mass) { return false }
+    if not has_share_left(book, others, seat.terms, seat.mass) { return false }
+  }
+
+  true
+}
+
 pub fn open_masses(book: Book, seats: [Seat], terms: Terms) -> List<Mass> {
   book.parish.schedule.masses.filter(mass => is_open(book, seats, terms, mass))
 }

@@ -2,13 +2,15 @@
 // of a month, a quarter or a year.
 import random { Rng }
 import time { Date }
-import ./book { Parish }
+import ./book { Book, Parish, plan }
 import ./calendar { Mass, Slot, Weekday }
 import ./policy { FamilyLimit, Period, Policy, Sharing }
 import ./request { Family, Request, Terms, Timing }
 import ./samples { date, oclock, parish_of }
 
 pub data Scene { parish: Parish, today: Date }
+
+pub fn Scene.book(self) -> Book { plan(@parish, @today) }
 
 pub fn shifted(from: Date, days: Int) -> Date {
   from.plus_days(days) else panic("the tests' dates are far from the calendar's ends")
@@ -90,6 +92,30 @@ fn random_scene(edit rng: Rng) -> Scene {
 pub fn random_scenes(seed: u32, count: Size = 5) -> List<Scene> {
   var rng = random.new(seed), scenes = List<Scene>()
   for _ in 0..count { scenes.push(random_scene(edit rng)) }
+  scenes
+}
+
+// The same parish some days on. Some of its requests came in first, and most of those were
+// recorded.
+fn Scene.with_history(self, edit rng: Rng) -> Scene {
+  var later = Scene { parish: @parish, today: shifted(@today, rng.below(4)) }
+  var first = copy self
+  first.parish.requests.truncate(rng.below(@parish.requests.size + 1))
+  book = first.book()
+  for at in 0..book.outcomes.size {
+    if rng.below(5) > 0 {
+      later.parish.requests[at].terms.promise = book.promise_for(at)
+    }
+  }
+
+  rng.shuffle(edit later.parish.requests)
+  later
+}
+
+// Parishes that have recorded nothing yet, and the same ones once they have.
+pub fn scenes_with_and_without_promises(seed: u32) -> List<Scene> {
+  var scenes = random_scenes(seed), rng = random.new(Int(seed) + 1)
+  for scene in copy scenes { scenes.push(scene.with_history(edit rng)) }
   scenes
 }
 
