@@ -1,4 +1,6 @@
+import random
 import ./book { plan }
+import ./random_parishes { scenes_with_and_without_promises, shifted }
 import ./request { Terms }
 import ./samples { asks, march, mass, parish_of, sharing, slot }
 
@@ -31,4 +33,52 @@ test "the bulletin lists each Mass of its dates in order, with what it is offere
 test "dates with no Masses say so" {
   expect text(plan(parish_of([mass(7)], []), march(1)), march(8), march(9))
     == "No Masses are scheduled from 2027-03-08 to 2027-03-09.\n"
+}
+
+// Each intention that the printed bulletin has, after its day's heading and its Mass's time and
+// place.
+fn read_back(printed: Str) -> List<Text> {
+  var found = List<Text>(), day = ""
+  for line in printed.lines() {
+    if not line.starts_with("  ") {
+      day = line
+      continue
+    }
+
+    parts = line.split_text("Intention ").list()
+    mass = parts[0].trim_suffix("Shared Mass: ").words().list().join(" ")
+    expect parts[0].ends_with("Shared Mass: ") == (parts.size > 2)
+    for id in parts[1..] { found.push("{day}, {mass}: {id.trim_suffix("; ")}") }
+  }
+
+  found
+}
+
+test "the printed bulletin has each placed intention once, at its Mass" (seed: u32) {
+  var rng = random.new(seed)
+  for scene in scenes_with_and_without_promises(seed) {
+    book = scene.book()
+    first = shifted(scene.today, rng.below(8) - 4)
+    last = shifted(first, if rng.below(2) == 0 { rng.below(8) } else { 400 })
+    var expected = List<Text>()
+    for at, request in book.parish.requests {
+      if book.outcomes[at] is :placed(held) and first <= held.date <= last {
+        place = if held.place.is_empty() { "" } else { " [{held.place}]" }
+        expected.push("{long_date(held.date)}, {held.time.hour}:00 AM{place}: {request.id}")
+      }
+    }
+
+    printed = text(book, first, last)
+    expect read_back(printed).sorted() == expected.sorted()
+    expect not printed.contains("Donor")
+  }
+}
+
+test "the bulletin is the same whoever the donors are, and whatever they offer" (seed: u32) {
+  for scene in scenes_with_and_without_promises(seed) {
+    var other = copy scene
+    for edit request in other.parish.requests { (request.donor, request.offering) = ("Su Kim", 75) }
+    last = shifted(scene.today, 400)
+    expect text(other.book(), scene.today, last) == text(scene.book(), scene.today, last)
+  }
 }

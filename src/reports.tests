@@ -1,4 +1,5 @@
 import ./book { plan }
+import ./random_parishes { scenes_with_and_without_promises, shifted }
 import ./request { Promise }
 import ./samples { asks, march, mass, parish_of, sharing }
 
@@ -95,4 +96,90 @@ test "the overview shows every request once" {
         Monday, March 8, 2027 at 8:00 AM, moved from Sunday, March 7, 2027
 
     """
+}
+
+fn books_of(seed: u32) -> List<Book> {
+  scenes_with_and_without_promises(seed).map(scene => scene.book())
+}
+
+// No date, and each date on which a random parish may have decided something, and the next.
+fn dates_to_try(book: Book) -> List<Date?> {
+  var dates: List<Date?> = [none]
+  for days in -3..=1 { dates.push(shifted(book.today, days)) }
+  dates
+}
+
+fn is_older(book: Book, request: Request, since: Date?) -> Bool {
+  since is some(date) and (request.terms.promise?.made else book.today) < date
+}
+
+test "each donor gets one letter, which gives the outcome and names nobody else" (seed: u32) {
+  for book in books_of(seed) {
+    for since in dates_to_try(book) {
+      var letters = confirmations(book, since).split_text("Dear ").list()
+      _ = letters.remove(0)
+      for at, request in book.parish.requests {
+        outcome = book.outcomes[at]
+        if outcome is not :waiting(_) and is_older(book, request, since) { continue }
+        letter = letters.remove(0)
+        expect letter.starts_with("{request.donor},\n") and letter.count("Donor") == 1
+        expect letter.contains(": {request.intention}\n") and letter.count("Intention") == 1
+        expect ["will be on", "elsewhere", "waiting list"].sum(words => letter.count(words)) == 1
+        expect letter.contains(match outcome {
+          :placed(slot) => "The Mass will be on {long_slot(slot)}.\n"
+          :forwarded => "we are sending it to be offered elsewhere"
+          :waiting(reason) => "waiting list, because {reason.words}"
+        })
+
+        // Nobody finds out from the bulletin that their Mass was moved, or is shared.
+        :placed(slot) = outcome else continue
+        is_as_asked =
+          slot.date == request.terms.date and (request.terms.time else slot.time) == slot.time
+        expect letter.contains("could be moved") != is_as_asked
+        expect book.outcomes.count(other => other == outcome) == 1
+          or letter.contains("other intentions too")
+        expect request.terms.may_share or not letter.contains("other intentions too")
+      }
+
+      expect letters.is_empty()
+    }
+  }
+}
+
+fn heading_of(request: Request) -> Text {
+  "{request.id}: {request.intention}, from {request.donor}"
+}
+
+test "the printed forwarding list has each forwarded request once" (seed: u32) {
+  for book in books_of(seed) {
+    for since in dates_to_try(book) {
+      var entries = forwarding_list(book, since).split_text("\n\n").list()
+      title = entries.remove(0)
+      expect title.starts_with("{entries.size} request")
+      for at, request in book.parish.requests {
+        if book.outcomes[at] is not :forwarded or is_older(book, request, since) { continue }
+        entry = entries.remove(0)
+        expect entry.starts_with("{heading_of(request)}\n")
+        expect entry.contains("hasn't agreed to a shared Mass") != request.terms.may_share
+      }
+
+      expect entries.is_empty()
+    }
+  }
+}
+
+test "the overview has each request once, under its outcome" (seed: u32) {
+  for book in books_of(seed) {
+    sections = overview(book).split_text("\n\n").list()
+    expect sections.sum(part => part.count("from Donor")) == book.outcomes.size
+    for at, request in book.parish.requests {
+      (part, words) = match book.outcomes[at] {
+        :waiting(_) => (0, "Waiting for")
+        :forwarded => (1, "To be sent elsewhere")
+        :placed(slot) => (2, long_slot(slot))
+      }
+
+      expect sections[part].contains("\n  {heading_of(request)}\n    {words}")
+    }
+  }
 }
