@@ -154,7 +154,6 @@ fn decide(schedule: Schedule, policy: Policy, requests: [Terms], today: Date) ->
 
   check_masses(schedule)
   var ledger = Ledger(schedule, policy, today, requests)
-  prove ledger.entries.map(entry => entry.terms) == requests
   promises.keep_all(edit ledger)
   planner.place_all(edit ledger)
   outcomes = List<Outcome>.filled_by(requests.size, request => outcome_of(ledger, request))

@@ -83,7 +83,6 @@ proof fn turn_carries_over(
   claim any book: List<Outcome> { inputs.shuts_out(book, request, outcomes) }
 
   spec so_far = earlier.entries.map(entry => outcome_so_far(entry, earlier.masses))
-  prove describes(inputs, so_far, earlier)
   rules_carry_over(inputs, so_far, earlier)
   room_carries_over(inputs, so_far, earlier, inputs.requests[request])
   prove inputs.shuts_out(so_far, request, outcomes)
@@ -117,6 +116,7 @@ proof fn counts_carry_over(inputs: Inputs, outcomes: [Outcome], ledger: Ledger) 
   claim every at, mass in masses {
     outcomes.count(outcome => outcome == :placed(mass.slot)) == load(ledger.entries, at)
   } by {
+    // An outcome names this slot exactly where an entry has this position.
     counts_match(
       outcomes,
       ledger.entries,

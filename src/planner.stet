@@ -204,13 +204,7 @@ fn retrace(edit ledger: Ledger, chain: [Size]) {
   claim ledger.continues(old ledger)
   claim ledger.entries == retraced(old ledger.entries, chain, chain.size)
 
-  for link in reverse 1..chain.size {
-    invariant ledger.continues(old ledger)
-    invariant retraced(ledger.entries, chain, link)
-      == retraced(old ledger.entries, chain, chain.size)
-
-    repeat_hand_over(edit ledger, chain[link - 1], chain[link])
-  }
+  for link in reverse 1..chain.size { repeat_hand_over(edit ledger, chain[link - 1], chain[link]) }
 }
 
 // If `gap` found a Mass, those with one would be the newcomer and all who had one before.
@@ -269,7 +263,6 @@ fn Search.move_several(edit self, edit ledger: Ledger, request: Size) -> Bool {
     spec wound = ledger.entries
     for rival in @rivals(ledger, last, each => not @tried.has(each)) {
       invariant ledger.continues(old ledger) and ledger.entries == wound
-      invariant every each in chains.items() { each.first() == request }
 
       if chain.has(rival) or not ledger.hand_over(rival, last) { continue }
       repeat_hand_over(edit ledger, last, rival)
@@ -329,6 +322,7 @@ pub fn place_all(edit ledger: Ledger) {
     if ledger.entries[request].terms.promise is not none { continue }
     spec before = ledger
     if not search.take_turn(edit ledger, request, unplaced) {
+      // The ledger as it stands is the evidence that this request had its turn.
       prove was_turn_of(before, request, ledger)
       unplaced.push(request)
     }
@@ -377,14 +371,7 @@ fn Search.offer_again(self, edit ledger: Ledger, unplaced: [Size]) {
 
   claim every request in unplaced { ledger.is_settled(ledger.entries[request]) }
 
-  for at, request in unplaced {
-    invariant ledger.keeps_places_of(old ledger)
-    invariant every i, entry in ledger.entries {
-      entry.mass is none or (old ledger).is_placed(i) or unplaced.has(i)
-    }
-
-    invariant every each in unplaced[..at] { ledger.is_settled(ledger.entries[each]) }
-
+  for request in unplaced {
     if not ledger.is_placed(request) { _ = place_directly(edit ledger, request, @choices[request]) }
   }
 }

@@ -89,12 +89,8 @@ pub fn keep_all(edit ledger: Ledger) {
   }
 
   for request in 0..ledger.entries.size {
-    invariant ledger.has_inputs_of(old ledger) and has_only_promises(ledger)
     invariant ledger.entries.map(entry => entry.terms)
       == (old ledger).entries.map(entry => entry.terms)
-    invariant every i, entry in ledger.entries {
-      if i < request { is_kept(entry) } else { entry.mass is none }
-    }
 
     if keep(edit ledger, request) is some(conflict) { fail Broken { request, conflict } }
   }

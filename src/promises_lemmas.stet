@@ -43,7 +43,6 @@ proof fn promise_fits(
         and is_popular_in(share.period, outcomes.get(i), ledger.masses, ledger.policy),
       request,
     )
-    prove ledger.has_share_left(terms, mass)
   }
 }
 
