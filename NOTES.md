@@ -35,6 +35,8 @@
   for one donor, and a family's request isn't moved just to free its share.
 - If one request can step aside at a later one's turn, it does. Under a family limit or sharing, a
   way that needs several to move may be missed.
+- A request that was turned away has first claim on a Mass that a later move opens to it. But nobody
+  is moved for it once its turn has passed.
 - A request is forwarded only if its Masses are full or reserved, or its family's share is used up.
   It waits if its dates have passed, have no such Mass, or run past the end of the schedule.
 - A request for a date beyond the schedule isn't moved to an earlier Mass. It waits for that date.

@@ -103,6 +103,39 @@ test "an anniversary doesn't lose to an ordinary request because another was tur
   expect seats([popular(7, 8), popular(7, 10)], requests) == [slot(7, 10), none, slot(7, 8), none]
 }
 
+test "of two who were turned away, the first gets the share that a move frees" {
+  requests = [asks("Ng", 7, :flexible(1)), asks("Ng", 21), asks("Ng", 14), asks("Roy", 7)]
+  expect seats([popular(7), mass(8), popular(14), popular(21)], requests)
+    == [slot(8), slot(21, 10), none, slot(7, 10)]
+}
+
+// In the next two, Ng can't move for Diaz until Kim's request has freed Ng's share.
+test "a request that couldn't step aside is asked again once someone has moved" {
+  requests = [
+    asks("Ng", 20, :flexible(1)),
+    asks("Roy", 9, :flexible(1)),
+    asks("Ng", 7, :flexible(1)),
+    asks("Diaz", 7),
+    asks("Kim", 20),
+    asks("Ito", 8, :flexible(1)),
+  ]
+  expect seats([popular(6), mass(7), mass(9), mass(10), popular(20), mass(21)], requests)
+    == [slot(21), slot(9), slot(6, 10), none, slot(20, 10), slot(7)]
+}
+
+test "a chain that failed is tried again once someone has moved" {
+  requests = [
+    asks("Ng", 20, :flexible(1)),
+    asks("Ng", 8, :flexible(1)),
+    asks("Roy", 7, :flexible(1)),
+    asks("Diaz", 8),
+    asks("Kim", 20),
+    asks("Ito", 7),
+  ]
+  expect seats([mass(7), mass(8), popular(9), popular(20), mass(21)], requests)
+    == [slot(21), slot(9, 10), slot(8), none, slot(20, 10), slot(7)]
+}
+
 // This is an open question in NOTES.md.
 test "a share that an anniversary gives up by changing its hour stays with the Mass that it left" {
   masses = [mass(7, 8), popular(7, 10), popular(14)]
