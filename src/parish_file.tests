@@ -1,4 +1,6 @@
-import ./samples { march, mass, popular, slot }
+import random { Rng }
+import ./random_parishes { shifted }
+import ./samples { march, mass, oclock, popular, slot }
 
 const one_a_month = `{"family_limit": {"popular_masses": 1, "per": "month"}}`
 
@@ -68,4 +70,94 @@ test "the policy is read, and a slip in it is refused" {
   expect read(file_with(week, text.replace("Roy", "ng"))) fails Mistake.repeated_family("ng")
   expect read(file_with(week, text.replace("sharing", "shareing"))) fails json.Error { .. }
   expect read(file_with(week, text.replace(": 3", ": 0"))) fails json.Error { .. }
+}
+
+fn random_place(edit rng: Rng) -> Text { ["", "Chapel", "Hall"][rng.below(3)] }
+
+fn random_reservation(edit rng: Rng) -> Text? {
+  if rng.below(3) == 0 { "The parish" } else { none }
+}
+
+// Nine days from any time of the year, with no two weekly Masses at one time and place.
+fn random_pattern(edit rng: Rng) -> Pattern {
+  from = shifted(march(1), rng.below(400))
+  var pattern = Pattern { from, through: shifted(from, 8) }
+  for hour in 8..=9 {
+    for place in ["", "Chapel", "Hall"] {
+      pattern.weekly.push(Weekly {
+        days: Weekday.all.filter(_ => rng.below(2) == 0),
+        time: oclock(hour),
+        place,
+        popular: rng.below(2) == 0,
+        reserved_for: random_reservation(edit rng),
+        from: if rng.below(3) == 0 { shifted(from, rng.below(9)) } else { none },
+        through: if rng.below(3) == 0 { shifted(from, rng.below(9)) } else { none },
+      })
+    }
+  }
+
+  for day in [0, 3, 8] {
+    pattern.special.push(Special {
+      date: shifted(from, day),
+      time: oclock(8 + rng.below(3)),
+      place: random_place(edit rng),
+      popular: rng.below(2) == 0,
+      reserved_for: random_reservation(edit rng),
+    })
+  }
+
+  for _ in 0..rng.below(3) {
+    pattern.canceled.push(Cancellation {
+      date: shifted(from, rng.below(9)),
+      time: if rng.below(2) == 0 { oclock(8 + rng.below(2)) } else { none },
+      place: if rng.below(2) == 0 { random_place(edit rng) } else { none },
+    })
+  }
+
+  pattern
+}
+
+// A plain model, from README.md, of what is celebrated at one slot.
+fn Pattern.weekly_at(self, at: Slot) -> Mass? {
+  weekly = try @weekly.first_where(each => each.time == at.time and each.place == at.place)
+  if not weekly.days.any(day => Int(day) + 1 == at.date.weekday()) { return none }
+  if at.date < max(@from, weekly.from else @from) { return none }
+  if at.date > min(@through, weekly.through else @through) { return none }
+  Mass { slot: at, is_popular: weekly.popular, reserved_for: weekly.reserved_for }
+}
+
+fn Cancellation.names(self, at: Slot) -> Bool {
+  Slot { date: @date, time: @time else at.time, place: @place else at.place } == at
+}
+
+fn Pattern.mass_at(self, at: Slot) -> Mass? {
+  for special in @special {
+    if (special.date, special.time, special.place) == (at.date, at.time, at.place) {
+      return Mass { slot: at, is_popular: special.popular, reserved_for: special.reserved_for }
+    }
+  }
+
+  if @canceled.any(each => each.names(at)) { none } else { @weekly_at(at) }
+}
+
+test "each Mass of a pattern is scheduled once, as popular or reserved as it was written" (
+  seed: u32,
+) {
+  var rng = random.new(seed), slots = List<Slot>()
+  pattern = random_pattern(edit rng)
+  for date in shifted(pattern.from, -1).through(shifted(pattern.through, 1)) {
+    for hour in 8..=10 {
+      for place in ["", "Chapel", "Hall"] { slots.push(Slot { date, time: oclock(hour), place }) }
+    }
+  }
+
+  held = slots.filter(at => pattern.weekly_at(at) is not none)
+  if pattern.canceled.first_where(each => not held.any(at => each.names(at))) is some(mistyped) {
+    expect pattern.expand() fails Mistake.cancels_nothing(mistyped.date)
+    return
+  }
+
+  masses = pattern.expand().masses
+  expect masses.sorted_by(each => (each.slot.date, each.slot.time, each.slot.place[..]))
+    == slots.filter_map(at => pattern.mass_at(at))
 }
