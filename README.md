@@ -80,22 +80,54 @@ You can also build a `Parish` from the types in `calendar`, `policy` and `reques
 
 ## What is proved, and what is tested
 
+The proofs cover every run that finishes. That the planner never panics is only tested.
+
+### What a book never does
+
 These are proved of every book that `book.plan` returns (src/rules.stet and src/book.stet):
 
 - Each request has exactly one outcome: placed at a Mass of the schedule, forwarded or waiting.
 - A request is forwarded only if its donor agreed.
-- A Mass is shared only if all of its donors agreed, and within the policy's days and number. A
-  reserved Mass takes no request.
+- A Mass is shared only if all of its donors agreed, and within the policy's days of the week and
+  number. A reserved Mass takes no request.
 - An anniversary or a fixed request is placed only on its date, and at its time if it names one. A
-  flexible one is placed only within its days. A new placement is always after today.
-- No family has more than its share of a period's popular Masses. Matching family names, looking up
-  a family's share, and working out a date's period and weekday are only tested.
+  flexible one is placed only within its days. A new placement is always after today, and for a date
+  that the schedule reaches.
+- No family has more than its share, or its exception, of the popular Masses in a calendar month,
+  quarter or year. Which names are one family is only tested.
 - A promise that is passed in is kept.
 - Changing the offerings changes no outcome.
 
-It is checked on every run that no request goes without while a Mass could take it as things stand.
+### Who gets a Mass
 
-The rest is only tested: that a valid parish gets a book at all, that anniversaries and then earlier
-requests have priority, the choice of the nearest date, moving others to make room, reading the
-files, the reports, and that `record` survives a crash or another run beside it. A year with 5,000
+These are proved too, of requests that have no promise yet (src/fairness.stet):
+
+- Nobody goes without while a Mass could take them as the book stands.
+- Anniversaries go first, and then the requests that were received earliest. That is, a request goes
+  without only if promises and those ahead of it, seated within the rules, leave no Mass open to it,
+  and those all keep a place. The proof doesn't say that no other seating of them would have had
+  room. See the first question in NOTES.md.
+- A request with no Mass is forwarded exactly when its donor agreed, its dates are neither past nor
+  beyond the schedule, and the Masses that it could have are full, reserved or over its family's
+  share. Otherwise it waits, and its reason is true.
+
+It's also proved that a parish gets a book unless it lists a Mass or an id twice, or no book could
+keep its promises. And when the planner looks for an open Mass, it finds the best by the order in
+NOTES.md: alone before shared, then the nearest date, and then the ties.
+
+Moving others to make room is proved to cost nobody a place. That it's done only when needed, whom
+it moves, and how much room it finds are only tested, against a plain model and on examples.
+
+### From the files to the reports
+
+| Proved | Only tested |
+|-|-|
+| Each row of requests.csv becomes one request, with its dates, anniversary, days to move and consents. Its offering has no part in what the planner sees | Splitting the file into rows and cells |
+| The policy's limit, exceptions and sharing reach the planner as they were parsed | Parsing parish.json, and turning its weekly pattern into Masses, popular and reserved ones included |
+| Each decision is recorded under its request's id, and reads back the same. A plan made with that record keeps it, recording again changes no promise, and a release takes back just one | That the commands read and save promises.json, and that `record` survives a crash or another run beside it |
+| `bulletin.listings` has each Mass of its dates once, with exactly the intentions that were placed there | The printed bulletin, its order, and that it names no donor or offering |
+| Each request gets one letter, and `reports.forwarded` has each forwarded request once, unless `--since` rules it out | What a letter says, the printed forwarding list and the overview |
+
+The tests plan random parishes that cross months, quarters and years, follow an office through a
+season of arrivals, records and releases, and read the printed reports back. A year with 5,000
 requests is planned in a few seconds at most.
