@@ -2,9 +2,9 @@
 
 ## Open questions about the spec
 - Should an anniversary change its hour just to free its family's share for a second anniversary, or
-  to empty a shared Mass for one? Here it doesn't, though it may change its hour for a later request.
-  So, rarely, an ordinary request ends up with a share or a Mass that a waiting anniversary wanted.
-  That anniversary would have waited even if the ordinary request had never come.
+  to empty a shared Mass for one? Here it doesn't, though it may change its hour for a later
+  request. So, rarely, an ordinary request ends up with a share or a Mass that a waiting anniversary
+  wanted. That anniversary would have waited even if the ordinary request had never come.
 - Does an anniversary count toward its family's share of the popular Masses? Here it does, and it is
   refused once the share is used up. The pastor can give one family a larger share.
 - The spec doesn't say what happens when the book is planned again after confirmations have gone

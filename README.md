@@ -80,7 +80,7 @@ You can also build a `Parish` from the types in `calendar`, `policy` and `reques
 
 ## What is proved, and what is tested
 
-The proofs cover every run that finishes. That the planner never panics is only tested.
+The proofs cover every run that ends without a panic. That the planner has none is only tested.
 
 ### What a book never does
 
