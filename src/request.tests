@@ -25,3 +25,13 @@ test "no kind of space makes a new family, since a web form may hold any of them
   space = each("\t", "\n", "\u{a0}", "\u{2009}", "\u{202f}", "\u{3000}", " \u{a0} ")
   expect Family("{space}De{space}la Cruz{space}") == Family("De la Cruz")
 }
+
+test "a name is one family however it was typed" {
+  (plain, typed) = each(
+    ("O'Brien", "O\u{2019}Brien"),
+    ("McDonald", "Mc Donald"),
+    ("Ng", "Ng\u{200b}"),
+    ("Smith-Jones", "Smith \u{2013} Jones"),
+  )
+  expect Family(typed) == Family(plain)
+}
