@@ -1,3 +1,4 @@
+import random { Rng }
 import ./samples { asks, oclock, slot }
 
 test "a fixed request or an anniversary accepts only its date, and its time if it names one" {
@@ -34,4 +35,58 @@ test "a name is one family however it was typed" {
     ("Smith-Jones", "Smith \u{2013} Jones"),
   )
   expect Family(typed) == Family(plain)
+}
+
+// The ways in which keyboards, phones and pasted text write one letter or mark of a name.
+const spellings: List<List<Text>> = [
+  ["o", "O"],
+  ["\u{e9}", "\u{c9}", "e\u{301}", "E\u{301}"],
+  ["\u{f1}", "\u{d1}", "n\u{303}"],
+  ["b", "B"],
+  ["2"],
+  ["'", "\u{2018}", "\u{2019}", "\u{2bb}", "\u{2bc}", "\u{2032}", "`", "\u{b4}"],
+  ["-", "\u{2010}", "\u{2011}", "\u{2013}", "\u{2014}"],
+]
+
+const gaps: List<Text> = [
+  "",
+  "",
+  " ",
+  "\t",
+  "\u{a0}",
+  "\u{ad}",
+  "\u{200b}",
+  "\u{200e}",
+  "\u{2060}",
+  "\u{feff}",
+]
+
+fn any_of(edit rng: Rng, choices: [Text]) -> Text { choices[rng.below(choices.size)] }
+
+// A name is a list of positions in `spellings`.
+fn typed_somehow(edit rng: Rng, name: [Int]) -> Text {
+  var text = any_of(edit rng, gaps)
+  for mark in name {
+    text.add(any_of(edit rng, spellings[mark]))
+    text.add(any_of(edit rng, gaps))
+  }
+
+  text
+}
+
+test "two names are one family exactly when they have the same letters and marks" (seed: u32) {
+  var rng = random.new(seed), name = List<Int>()
+  for _ in 0..=rng.below(6) { name.push(rng.below(spellings.size)) }
+  family = Family(typed_somehow(edit rng, name))
+  expect Family(typed_somehow(edit rng, name)) == family
+
+  // Nobody has to split a share with a family whose name is only similar.
+  for at in 0..name.size {
+    for mark in 0..spellings.size {
+      other = name[..at] + [mark] + name[at + 1..]
+      expect (Family(typed_somehow(edit rng, other)) == family) == (other == name)
+    }
+
+    expect Family(typed_somehow(edit rng, name[..at] + name[at + 1..])) != family
+  }
 }
