@@ -42,7 +42,8 @@
 - A request for a date beyond the schedule isn't moved to an earlier Mass. It waits for that date.
 - Each intention at a popular Mass counts toward its family's share, even if the Mass is shared.
   Periods follow the civil calendar, and a vigil Mass belongs to its own date.
-- Family names that differ only in case or spacing are one family.
+- Family names are one family if they differ only in case, spacing, invisible characters or the shape
+  of an apostrophe or a hyphen. So "Mc Donald" is "McDonald", but "Nunez" isn't "Núñez".
 - If a change to the schedule, the policy or a request breaks a promise, the book is refused until
   the change is undone or the promise is released. That includes past promises, so extend a
   schedule by moving `through`, and leave `from` and the old rows alone.

@@ -1,14 +1,12 @@
 // What a parishioner asks for.
 import time { Date, TimeOfDay }
-import unicode
 import ./calendar { Slot }
+import ./names
 
-// Two names are the same family if they differ only in case or spacing.
+// A family is known by its name, however that was typed.
 pub type Family { key: Text }
 
-pub fn Family.new(name: Str) -> Family {
-  Family { key: unicode.words(unicode.name_key(name)).join(" ") }
-}
+pub fn Family.new(name: Str) -> Family { Family { key: names.key(name) } }
 
 pub type Timing =
   | anniversary           // only the date that was asked for, and ahead of other requests
