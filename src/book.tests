@@ -65,6 +65,12 @@ test "a Mass or a request that is listed twice is refused" {
   expect plan(parish, march(1)) fails Problem.repeated_request("1")
 }
 
+test "a Mass is listed twice even if its place was typed in two ways" {
+  first = Mass { slot: Slot { ..slot(7), place: "St. Mary's" } }
+  again = Mass { slot: Slot { ..slot(7), place: "st. Mary\u{2019}s" } }
+  expect outcomes([first, again], []) fails Problem.repeated_mass(again.slot)
+}
+
 fn promised(terms: Terms, decision: Decision) -> Terms {
   Terms { ..terms, promise: Promise { decision, made: date("2027-01-15") } }
 }

@@ -48,6 +48,12 @@ test "a special Mass is added, or replaces a weekly one" {
   expect masses_with(changes) == [mass(1), mass(7, 9), popular(3, 8)]
 }
 
+test "a special Mass replaces a weekly one whose place was typed another way" {
+  pattern = `"weekly": [{"days": ["sunday"], "time": "08:00", "place": "Chapel"}], "special": [`
+    + `{"date": "2027-03-07", "time": "08:00", "place": "chapel ", "reserved_for": "Confirmation"}]`
+  expect read(file_with(pattern)).schedule.masses.map(mass => mass.reserved_for) == ["Confirmation"]
+}
+
 test "a date that can't be meant is refused" {
   expect masses_with(`"canceled": [{"date": "2027-03-02"}]`) fails Mistake.cancels_nothing(march(2))
   expect masses_with(
