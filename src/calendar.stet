@@ -1,5 +1,6 @@
 // The Masses that a parish offers.
 import time { Date, TimeOfDay }
+import ./names
 
 pub table Weekday | title: Str {
   monday          | "Monday"
@@ -29,6 +30,9 @@ pub fn weekday_of(date: Date) -> Weekday {
 // When and where a Mass is celebrated, which is what tells one Mass from another. A parish with
 // one church leaves the place empty.
 pub data Slot { date: Date, time: TimeOfDay, place: Text = "" }
+
+// Two slots with the same key are one Mass, even if its place was typed in two ways.
+pub fn Slot.key(self) -> Slot { Slot { date: @date, time: @time, place: names.key(@place) } }
 
 pub data Mass {
   slot: Slot,

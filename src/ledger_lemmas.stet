@@ -11,7 +11,7 @@ import ./turns { had_its_turn, was_turn_of }
 pub spec fn are_distinct(masses: [Mass]) -> Bool {
   every i, mass in masses {
     every j, other in masses {
-      if i != j { mass.slot != other.slot }
+      if i != j { mass.slot.key() != other.slot.key() }
     }
   }
 }

@@ -1,4 +1,5 @@
 import random { Rng }
+import unicode
 import ./random_parishes { shifted }
 import ./samples { march, mass, oclock, popular, slot }
 
@@ -166,4 +167,32 @@ test "each Mass of a pattern is scheduled once, as popular or reserved as it was
   masses = pattern.expand().masses
   expect masses.sorted_by(each => (each.slot.date, each.slot.time, each.slot.place[..]))
     == slots.filter_map(at => pattern.mass_at(at))
+}
+
+fn retyped(edit rng: Rng, place: Str) -> Text {
+  spellings: List<Text> = [place, place.upper_ascii(), "{place} ", "\u{a0}{place.lower_ascii()}"]
+  spellings[rng.below(spellings.size)]
+}
+
+// The pattern's Masses with their places in one spelling, or none if it's refused.
+fn Pattern.plain_masses(self) -> List<Mass>? {
+  var masses = (@expand() catch _ { return none }).masses
+  for edit each in masses {
+    each.slot.place = unicode.trim(each.slot.place).lower_ascii()
+  }
+
+  masses
+}
+
+test "how each place was typed changes no Mass" (seed: u32) {
+  var rng = random.new(seed)
+  pattern = random_pattern(edit rng)
+  var typed = copy pattern
+  for edit each in typed.weekly { each.place = retyped(edit rng, each.place) }
+  for edit each in typed.special { each.place = retyped(edit rng, each.place) }
+  for edit each in typed.canceled {
+    if each.place is some(place) { each.place = retyped(edit rng, place) }
+  }
+
+  expect typed.plain_masses() == pattern.plain_masses()
 }
