@@ -44,6 +44,8 @@
   Periods follow the civil calendar, and a vigil Mass belongs to its own date.
 - Family names are one family if they differ only in case, spacing, invisible characters or the shape
   of an apostrophe or a hyphen. So "Mc Donald" is "McDonald", but "Nunez" isn't "Núñez".
+- The schedule's places are compared in the same way. A promise keeps its place as it was spelled
+  then, so respelling a place breaks the promises there.
 - If a change to the schedule, the policy or a request breaks a promise, the book is refused until
   the change is undone or the promise is released. That includes past promises, so extend a
   schedule by moving `through`, and leave `from` and the old rows alone.

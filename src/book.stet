@@ -137,8 +137,13 @@ fn check_masses(schedule: Schedule) {
   claim succeeds == are_distinct(schedule.masses)
 
   var slots = Set<Slot>()
-  for mass in schedule.masses {
-    if not slots.add(mass.slot) { fail Problem.repeated_mass(mass.slot) }
+  for at, mass in schedule.masses {
+    invariant are_distinct(schedule.masses[..at])
+    invariant every key: Slot {
+      slots.has(key) == any earlier in schedule.masses[..at] { earlier.slot.key() == key }
+    }
+
+    if not slots.add(mass.slot.key()) { fail Problem.repeated_mass(mass.slot) }
   }
 }
 

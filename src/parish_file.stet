@@ -3,6 +3,7 @@ import json { Json }
 import time { Date, TimeOfDay }
 import ./book { Parish }
 import ./calendar { Mass, Schedule, Slot, Weekday, weekday_of }
+import ./names
 import ./policy { FamilyLimit, Period, Policy, Sharing }
 import ./request { Family }
 
@@ -68,7 +69,7 @@ fn Weekly.is_held_on(self, date: Date) -> Bool {
 fn Cancellation.covers(self, slot: Slot) -> Bool {
   @date == slot.date
     and (@time is none or @time == slot.time)
-    and (@place is none or @place == slot.place)
+    and names.key(@place else slot.place) == names.key(slot.place)
 }
 
 fn Pattern.weekly_masses(self) -> List<Mass> {
@@ -107,9 +108,10 @@ fn Pattern.expand(self) -> Schedule {
   }
 
   specials = @special.map(special => special.to_mass())
+  replaced = Set.of(specials.map(special => special.slot.key()))
   masses.retain(
     mass => not @canceled.any(cancellation => cancellation.covers(mass.slot))
-      and not specials.any(special => special.slot == mass.slot)
+      and not replaced.has(mass.slot.key())
   )
   Schedule { through: @through, masses: masses + specials }
 }
