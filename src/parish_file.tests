@@ -66,6 +66,15 @@ test "a date that can't be meant is refused" {
   expect read(file_with(week).replace("03-07", "02-07")) fails json.Error { path: "schedule", .. }
 }
 
+test "a slip that would quietly take Masses off offer is refused" {
+  pattern = each(
+    `"weekly": [{"days": ["monday"], "time": "08:00", "from": "2027-11-01", "through": "2027-03-31"}]`,
+    `"weekly": [{"days": ["monday"], "time": "08:00", "reserved_for": ""}]`,
+    `"special": [{"date": "2027-03-01", "time": "08:00", "reserved_for": " "}]`,
+  )
+  expect read(file_with(pattern)) fails json.Error { .. }
+}
+
 test "the policy is read, and a slip in it is refused" {
   text =
     `{"family_limit": {"popular_masses": 2, "per": "year", "exceptions": {"Ng": 4, "Roy": 0}}, `
