@@ -40,6 +40,7 @@ See [the example](example/parish.json). Dates are written as 2027-03-07, and tim
 | `policy.sharing` | The `days` on which a Mass may have up to `max_intentions`. Without it, no Mass is shared |
 
 A Mass may also be `popular`, have a `place`, or be `reserved_for` an intention of the parish's own.
+A blank `reserved_for` is refused, and so is a `through` that comes before its `from`.
 
 ### requests.csv
 

@@ -6,6 +6,7 @@ import ./calendar { Mass, Schedule, Slot, Weekday, weekday_of }
 import ./names
 import ./policy { FamilyLimit, Period, Policy, Sharing }
 import ./request { Family }
+import ./wording { Filled }
 
 data ParishFile is Json { schedule: Pattern, policy: PolicyEntry }
 
@@ -23,9 +24,13 @@ data Weekly {
   time: TimeOfDay,
   place: Text = "",
   popular: Bool = false,
-  reserved_for: Text? = none,
+  reserved_for: Filled? = none,
   from: Date? = none,
   through: Date? = none,
+} where are_in_order(from, through), "must not end before it begins"
+
+fn are_in_order(from: Date?, through: Date?) -> Bool {
+  (from else return true) <= (through else return true)
 }
 
 // A Mass on one date. It replaces a weekly Mass at the same time and place.
@@ -34,7 +39,7 @@ data Special {
   time: TimeOfDay,
   place: Text = "",
   popular: Bool = false,
-  reserved_for: Text? = none,
+  reserved_for: Filled? = none,
 }
 
 // Removes the weekly Masses of a date, or only those at one time or place.

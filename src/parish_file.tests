@@ -90,7 +90,7 @@ test "the policy is read, and a slip in it is refused" {
 
 fn random_place(edit rng: Rng) -> Text { ["", "Chapel", "Hall"][rng.below(3)] }
 
-fn random_reservation(edit rng: Rng) -> Text? {
+fn random_reservation(edit rng: Rng) -> Filled? {
   if rng.below(3) == 0 { "The parish" } else { none }
 }
 
@@ -100,14 +100,15 @@ fn random_pattern(edit rng: Rng) -> Pattern {
   var pattern = Pattern { from, through: shifted(from, 8) }
   for hour in 8..=9 {
     for place in ["", "Chapel", "Hall"] {
+      span = [rng.below(9), rng.below(9)].sorted()
       pattern.weekly.push(Weekly {
         days: Weekday.all.filter(_ => rng.below(2) == 0),
         time: oclock(hour),
         place,
         popular: rng.below(2) == 0,
         reserved_for: random_reservation(edit rng),
-        from: if rng.below(3) == 0 { shifted(from, rng.below(9)) } else { none },
-        through: if rng.below(3) == 0 { shifted(from, rng.below(9)) } else { none },
+        from: if rng.below(3) == 0 { shifted(from, span[0]) } else { none },
+        through: if rng.below(3) == 0 { shifted(from, span[1]) } else { none },
       })
     }
   }

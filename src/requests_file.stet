@@ -1,10 +1,8 @@
 // Reads requests.csv, which has a row for each request, as a web form or a spreadsheet writes it.
 import csv
 import time { Date, TimeOfDay }
-import unicode
 import ./request { Family, Offering, Request, Terms, Timing }
-
-type Filled = Text where not unicode.trim(it).is_empty(), "can't be blank"
+import ./wording { Filled }
 
 // A spreadsheet saves 08:00 as 8:00, which TimeOfDay doesn't read.
 data TimeCell { time: TimeOfDay }

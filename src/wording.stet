@@ -1,8 +1,11 @@
 // How dates, times and people's own text appear in the reports.
 import printf
 import time { Date, TimeOfDay }
+import unicode
 import ./calendar { Slot, weekday_of }
 import ./request { Terms }
+
+pub type Filled = Text where not unicode.trim(it).is_empty(), "can't be blank"
 
 // Text from a web form may hold line breaks, which could pass for another line of a report.
 pub fn one_line(text: Str) -> Text { printf.replace_control_chars(text.words().list().join(" ")) }
