@@ -136,15 +136,26 @@ test "a chain that failed is tried again once someone has moved" {
     == [slot(21), slot(9, 10), slot(8), none, slot(20, 10), slot(7)]
 }
 
-// This is an open question in NOTES.md.
-test "a share that an anniversary gives up by changing its hour stays with the Mass that it left" {
-  masses = [mass(7, 8), popular(7, 10), popular(14)]
+// Ng's first anniversary has the family's share, so the second waits unless the first is moved.
+fn seats_after_anniversaries(ordinary: [Terms]) -> List<Slot?> {
   anniversaries = [
     sharer(asks("Roy", 7, :anniversary)),
     sharer(asks("Ng", 7, :anniversary)),
     asks("Ng", 14, :anniversary),
   ]
-  expect seats(masses, anniversaries, sharing(2)) == [slot(7, 8), slot(7, 10), none]
-  expect seats(masses, anniversaries + [asks("Ng", 7)], sharing(2))
-    == [slot(7, 8), slot(7, 8), none, slot(7, 10)]
+  seats([mass(7, 8), popular(7, 10), popular(14)], anniversaries + ordinary, sharing(2))
+}
+
+// This is an open question in NOTES.md.
+test "an anniversary doesn't change its hour just to free its family's share" {
+  expect seats_after_anniversaries([]) == [slot(7, 8), slot(7, 10), none]
+}
+
+test "a share that an anniversary gives up goes to a waiting one, before an ordinary request" {
+  expect seats_after_anniversaries([asks("Ng", 7)]) == [slot(7, 8), slot(7, 8), slot(14, 10), none]
+}
+
+test "an ordinary request doesn't keep a Mass that a waiting anniversary could now have" {
+  expect seats_after_anniversaries([asks("Diaz", 14), asks("Kim", 7)])
+    == [slot(7, 8), slot(7, 8), slot(14, 10), none, slot(7, 10)]
 }
