@@ -2,7 +2,7 @@
 // the book, which has one outcome for each request.
 import time { Date }
 import ./calendar { Schedule, Slot }
-import ./fairness { Inputs, is_fair, respects_priority }
+import ./fairness { Inputs, is_fair, puts_anniversaries_first, respects_priority }
 import ./ledger { Ledger }
 import ./ledger_lemmas {
   are_distinct, fairness_carries_over, priority_carries_over, rules_carry_over,
@@ -46,6 +46,7 @@ pub type Book {
     @outcomes,
   )
   claim is_fair(@parish.inputs(@today), @outcomes)
+  claim puts_anniversaries_first(@parish.inputs(@today), @outcomes)
   claim respects_priority(@parish.inputs(@today), @outcomes)
   claim are_distinct(@parish.schedule.masses) and have_distinct_ids(@parish.requests)
 
@@ -155,6 +156,7 @@ fn decide(schedule: Schedule, policy: Policy, requests: [Terms], today: Date) ->
     is_fair(inputs, result) and respects_priority(inputs, result)
   }
 
+  claim if succeeds { puts_anniversaries_first(inputs, result) }
   claim if are_distinct(schedule.masses) and inputs.allow_a_book() { succeeds }
 
   check_masses(schedule)

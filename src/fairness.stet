@@ -16,6 +16,31 @@ pub spec fn is_fair(inputs: Inputs, outcomes: [Outcome]) -> Bool {
   }
 }
 
+// An anniversary goes without only if the promises and the other anniversaries, at the Masses that
+// they have in this book, leave none open to it. So no ordinary request is ever in its way.
+pub spec fn puts_anniversaries_first(inputs: Inputs, outcomes: [Outcome]) -> Bool {
+  every i, terms in inputs.requests {
+    if terms.timing is :anniversary
+        and terms.promise is none
+        and outcomes.get(i) is not some(:placed(_)) {
+      inputs.has_nothing_for(inputs.without_ordinary(outcomes), terms)
+    }
+  }
+}
+
+// The outcomes as they'd be if only promises and anniversaries had kept their Masses.
+pub spec fn Inputs.without_ordinary(self, outcomes: [Outcome]) -> [Outcome] {
+  range_list(0, outcomes.size)
+    .map(
+      i => if @requests.get(i) is some(terms)
+          and (terms.promise is not none or terms.timing is :anniversary) {
+        outcomes.get(i) else Outcome.waiting(:full)
+      } else {
+        Outcome.waiting(:full)
+      }
+    )
+}
+
 // Nobody goes without because of a request with lower priority.
 pub spec fn respects_priority(inputs: Inputs, outcomes: [Outcome]) -> Bool {
   every i, terms in inputs.requests {

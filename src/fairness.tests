@@ -6,7 +6,7 @@ import ./model {
   best_slot, one_could_step_aside, open_masses, outcome_without_mass, queue_of, seats_of, suits,
 }
 import ./policy { FamilyLimit, Policy }
-import ./random_parishes { Scene, random_scenes, scenes_with_and_without_promises }
+import ./random_parishes { Scene, feast_scenes, random_scenes, scenes_with_and_without_promises }
 import ./request { Offering, Terms }
 
 // The books for none of the queue, its first request, its first two, and so on.
@@ -34,6 +34,19 @@ test "nobody goes without while a Mass could take them, and each is told why" (s
       if book.outcomes[i] is :placed(_) or request.terms.promise is not none { continue }
       expect open_masses(book, seats_of(book), request.terms).is_empty()
       expect book.outcomes[i] == outcome_without_mass(book, request.terms)
+    }
+  }
+}
+
+test "no ordinary request is in the way of an anniversary that goes without" (seed: u32) {
+  for scene in scenes_with_and_without_promises(seed) + feast_scenes(seed) {
+    book = scene.book()
+    ahead = seats_of(book)
+      .filter(seat => seat.terms.promise is not none or seat.terms.timing is :anniversary)
+    for i, request in book.parish.requests {
+      if book.outcomes[i] is :placed(_) or request.terms.promise is not none { continue }
+      expect request.terms.timing is not :anniversary
+        or open_masses(book, ahead, request.terms).is_empty()
     }
   }
 }

@@ -6,7 +6,7 @@ import ./book { Book, Parish, plan }
 import ./calendar { Mass, Slot, Weekday }
 import ./policy { FamilyLimit, Period, Policy, Sharing }
 import ./request { Family, Request, Terms, Timing }
-import ./samples { date, oclock, parish_of }
+import ./samples { asks, date, march, mass, oclock, parish_of, popular, sharing }
 
 pub data Scene { parish: Parish, today: Date }
 
@@ -92,6 +92,30 @@ fn random_scene(edit rng: Rng) -> Scene {
 pub fn random_scenes(seed: u32, count: Size = 5) -> List<Scene> {
   var rng = random.new(seed), scenes = List<Scene>()
   for _ in 0..count { scenes.push(random_scene(edit rng)) }
+  scenes
+}
+
+// A few days that are crowded with anniversaries, which can often change their hour or share a
+// Mass. The first day has a Mass that isn't popular, so moving there can free a family's share.
+fn feast_scene(edit rng: Rng) -> Scene {
+  masses = [mass(7, 8), popular(7, 9), popular(8, 8), popular(9, 8)]
+  var requests = List<Terms>()
+  for _ in 0..6 + rng.below(5) {
+    timing = pick(edit rng, [Timing.anniversary, :anniversary, :anniversary, :fixed, :flexible(1)])
+    requests.push(Terms {
+      ..asks("family {rng.below(3)}", pick(edit rng, [7, 7, 7, 8, 9]), timing),
+      time: if rng.below(8) == 0 { oclock(8 + rng.below(2)) } else { none },
+      may_share: rng.below(6) < if timing is :anniversary { 5 } else { 1 },
+      may_forward: rng.below(2) == 0,
+    })
+  }
+
+  Scene { parish: parish_of(masses, requests, sharing(3 + rng.below(3))), today: march(3) }
+}
+
+pub fn feast_scenes(seed: u32) -> List<Scene> {
+  var rng = random.new(seed), scenes = List<Scene>()
+  for _ in 0..20 { scenes.push(feast_scene(edit rng)) }
   scenes
 }
 
