@@ -2,9 +2,11 @@
 
 ## Open questions about the spec
 - Should an anniversary change its hour just to free its family's share for a second anniversary, or
-  to empty a shared Mass for one? Here it doesn't, though it may change its hour for a later
-  request. So, rarely, an ordinary request ends up with a share or a Mass that a waiting anniversary
-  wanted. That anniversary would have waited even if the ordinary request had never come.
+  to empty a shared Mass for one? Here it doesn't. If it changes its hour for some other request,
+  the waiting anniversary gets what that frees, ahead of every ordinary request.
+- Should the date received be as strict? Here a move can free a share or a Mass after a request's
+  turn has passed, and a later request that has the Mass by then keeps it. The alternative is to
+  take it back, as is done for an anniversary.
 - Does an anniversary count toward its family's share of the popular Masses? Here it does, and it is
   refused once the share is used up. The pastor can give one family a larger share.
 - The spec doesn't say what happens when the book is planned again after confirmations have gone
@@ -29,14 +31,14 @@
 - A request gets the nearest date that is open. Ties go to the time that was asked for, then to a
   Mass that isn't popular, and then to the earlier Mass.
 - A request with no promise yet may be moved, within its donor's wishes, for a later one that would
-  otherwise get nothing. It never loses its place altogether. Of several who could move, the last to
-  ask is tried first.
+  otherwise get nothing. Of several who could move, the last to ask is tried first. Only an ordinary
+  request can lose its place altogether, and only when a move lets a waiting anniversary in.
 - Room is made by moving one request out of a Mass for one coming in. A shared Mass isn't emptied
   for one donor, and a family's request isn't moved just to free its share.
 - If one request can step aside at a later one's turn, it does. Under a family limit or sharing, a
   way that needs several to move may be missed.
 - A request that was turned away has first claim on a Mass that a later move opens to it. But nobody
-  is moved for it once its turn has passed.
+  is moved for an ordinary request once its turn has passed.
 - A request is forwarded only if its Masses are full or reserved, or its family's share is used up.
   It waits if its dates have passed, have no such Mass, or run past the end of the schedule.
 - A request for a date beyond the schedule isn't moved to an earlier Mass. It waits for that date.

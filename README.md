@@ -81,7 +81,8 @@ You can also build a `Parish` from the types in `calendar`, `policy` and `reques
 
 ## What is proved, and what is tested
 
-The proofs cover every run that ends without a panic. That the planner has none is only tested.
+The proofs cover every run that ends without a panic. That the planner always ends, and has no
+panic, is only tested.
 
 ### What a book never does
 
@@ -104,10 +105,13 @@ These are proved of every book that `book.plan` returns (src/rules.stet and src/
 These are proved too, of requests that have no promise yet (src/fairness.stet):
 
 - Nobody goes without while a Mass could take them as the book stands.
-- Anniversaries go first, and then the requests that were received earliest. That is, a request goes
-  without only if promises and those ahead of it, seated within the rules, leave no Mass open to it,
-  and those all keep a place. The proof doesn't say that no other seating of them would have had
-  room. See the first question in NOTES.md.
+- No ordinary request is in an anniversary's way. An anniversary goes without only if the promises
+  and the other anniversaries, where they are in the book, leave no Mass open to it. The planner
+  checks this on every call, and places the ordinary requests again if it isn't so.
+- Requests take their turns: anniversaries, and then those that were received earliest. That is, a
+  request goes without only if there is some seating of the promises and those ahead of it that
+  leaves it no Mass, and those all keep a place. That seating needn't be the book's, and another may
+  have had room. See the first two questions in NOTES.md.
 - A request with no Mass is forwarded exactly when its donor agreed, its dates are neither past nor
   beyond the schedule, and the Masses that it could have are full, reserved or over its family's
   share. Otherwise it waits, and its reason is true.
@@ -116,8 +120,9 @@ It's also proved that a parish gets a book unless it lists a Mass or an id twice
 keep its promises. And when the planner looks for an open Mass, it finds the best by the order in
 NOTES.md: alone before shared, then the nearest date, and then the ties.
 
-Moving others to make room is proved to cost nobody a place. That it's done only when needed, whom
-it moves, and how much room it finds are only tested, against a plain model and on examples.
+A move to make room is proved to cost nobody a place. That ordinary requests are placed again only
+for an anniversary's sake, that moves are made only when needed, whom they move, and how much room
+they find are only tested, against a plain model and on examples.
 
 ### From the files to the reports
 

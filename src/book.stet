@@ -5,7 +5,8 @@ import ./calendar { Schedule, Slot }
 import ./fairness { Inputs, is_fair, puts_anniversaries_first, respects_priority }
 import ./ledger { Ledger }
 import ./ledger_lemmas {
-  are_distinct, fairness_carries_over, priority_carries_over, rules_carry_over,
+  anniversaries_carry_over, are_distinct, fairness_carries_over, priority_carries_over,
+  rules_carry_over,
 }
 import ./outcome { Outcome, outcome_of }
 import ./planner
@@ -166,6 +167,7 @@ fn decide(schedule: Schedule, policy: Policy, requests: [Terms], today: Date) ->
   outcomes = List<Outcome>.filled_by(requests.size, request => outcome_of(ledger, request))
   proof rules_carry_over(inputs, outcomes, ledger)
   proof fairness_carries_over(inputs, outcomes, ledger)
+  proof anniversaries_carry_over(inputs, outcomes, ledger)
   proof priority_carries_over(inputs, outcomes, ledger)
   outcomes
 }

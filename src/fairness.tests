@@ -27,6 +27,17 @@ fn placed_ids(book: Book) -> List<Text> {
   ids
 }
 
+// Whether the request that `after` adds let in an anniversary that was waiting. Ordinary requests
+// may then have given way to it.
+fn lets_an_anniversary_in(before: Book, after: Book) -> Bool {
+  for i, request in before.parish.requests {
+    is_new = before.outcomes[i] is not :placed(_) and after.outcomes[i] is :placed(_)
+    if is_new and request.terms.timing is :anniversary { return true }
+  }
+
+  false
+}
+
 test "nobody goes without while a Mass could take them, and each is told why" (seed: u32) {
   for scene in scenes_with_and_without_promises(seed) {
     book = scene.book()
@@ -52,10 +63,16 @@ test "no ordinary request is in the way of an anniversary that goes without" (se
 }
 
 test "nobody goes without because of a request with lower priority" (seed: u32) {
-  for scene in scenes_with_and_without_promises(seed) {
-    placed = placed_ids(scene.book())
-    for book in scene.growing_books() {
-      for id in placed_ids(book) { expect placed.has(id) }
+  for scene in scenes_with_and_without_promises(seed) + feast_scenes(seed, 5) {
+    books = scene.growing_books()
+    expect placed_ids(books[books.size - 1]).sorted() == placed_ids(scene.book()).sorted()
+    for turn in 1..books.size {
+      (before, after) = (books[turn - 1], books[turn])
+      for i, request in before.parish.requests {
+        if before.outcomes[i] is not :placed(_) or after.outcomes[i] is :placed(_) { continue }
+        expect request.terms.promise is none and request.terms.timing is not :anniversary
+        expect lets_an_anniversary_in(before, after)
+      }
     }
   }
 }
@@ -63,7 +80,7 @@ test "nobody goes without because of a request with lower priority" (seed: u32) 
 test "a request gets the best Mass that is open at its turn, and others move only if it needs that" (
   seed: u32,
 ) {
-  for scene in scenes_with_and_without_promises(seed) {
+  for scene in scenes_with_and_without_promises(seed) + feast_scenes(seed, 5) {
     books = scene.growing_books()
     for turn, request in queue_of(scene.parish.requests) {
       if request.terms.promise is not none { continue }
@@ -72,14 +89,14 @@ test "a request gets the best Mass that is open at its turn, and others move onl
         expect after.outcomes[turn] == :placed(slot)
         expect seats_of(before) == seats_of(after)[..seats_of(after).size - 1]
       } else if after.outcomes[turn] is not :placed(_) {
-        expect after.outcomes[..turn] == before.outcomes
+        expect after.outcomes[..turn] == before.outcomes or lets_an_anniversary_in(before, after)
       }
     }
   }
 }
 
 test "nobody is turned away if one request could step aside for them" (seed: u32) {
-  for scene in scenes_with_and_without_promises(seed) {
+  for scene in scenes_with_and_without_promises(seed) + feast_scenes(seed, 5) {
     books = scene.growing_books()
     for turn, request in queue_of(scene.parish.requests) {
       if books[turn + 1].outcomes[turn] is :placed(_) or request.terms.promise is not none {
@@ -87,6 +104,7 @@ test "nobody is turned away if one request could step aside for them" (seed: u32
       }
 
       expect not one_could_step_aside(books[turn], request.terms)
+        or lets_an_anniversary_in(books[turn], books[turn + 1])
     }
   }
 }

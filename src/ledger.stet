@@ -145,6 +145,13 @@ pub spec fn Ledger.adds(self, request: Int, is_added: Bool, earlier: Ledger) -> 
   }
 }
 
+// This is `whole` with only its promises and anniversaries placed.
+pub spec fn Ledger.is_cleared_from(self, whole: Ledger) -> Bool {
+  @has_inputs_of(whole) and every i, entry in @entries {
+    entry.mass == if entry.terms.is_ordinary() { none } else { whole.entries[i].mass }
+  }
+}
+
 // The entries after two requests have traded their Masses.
 pub spec fn traded(entries: [Entry], a: Int, b: Int) -> [Entry] {
   first = entries.get(a) else return entries
@@ -273,6 +280,22 @@ fn Ledger.remove(edit self, request: Size, mass: Size) {
   at = @requests_at[mass].find(request) else panic("a placed request is listed at its Mass")
   _ = @requests_at[mass].remove(at)
   @entries[request].mass = none
+}
+
+// Takes every ordinary request away from its Mass.
+pub fn Ledger.clear_ordinary(edit self) {
+  claim @is_cleared_from(old self)
+
+  for request in 0..@entries.size {
+    invariant @has_inputs_of(old self) and every i, entry in @entries {
+      entry.mass
+        == if i < request and entry.terms.is_ordinary() { none } else { (old self).entries[i].mass }
+    }
+
+    if @entries[request].terms.is_ordinary() and @entries[request].mass is some(mass) {
+      @remove(request, mass)
+    }
+  }
 }
 
 // Gives one request's Mass to a request that has none. If that would break a rule or a promise, it

@@ -1,12 +1,12 @@
 // Carries what is known of a ledger over to the outcomes that are read from it.
 import ./calendar { Mass }
-import ./fairness { Inputs, is_fair, respects_priority }
+import ./fairness { Inputs, is_fair, puts_anniversaries_first, respects_priority }
 import ./ledger { Entry, Ledger, Share, load, use_of }
 import ./outcome { Outcome, explains, reports }
 import ./promises { is_kept }
 import ./request { Family, Terms }
 import ./rules { is_allowed, is_popular_in, popular_count }
-import ./turns { had_its_turn, was_turn_of }
+import ./turns { blocks_no_anniversary, had_its_turn, settles_anniversaries, was_turn_of }
 
 pub spec fn are_distinct(masses: [Mass]) -> Bool {
   every i, mass in masses {
@@ -68,6 +68,37 @@ pub proof fn priority_carries_over(inputs: Inputs, outcomes: [Outcome], ledger: 
     }
   } by {
     turn_carries_over(inputs, outcomes, ledger, request, earlier)
+  }
+}
+
+pub proof fn anniversaries_carry_over(inputs: Inputs, outcomes: [Outcome], ledger: Ledger) {
+  require describes(inputs, outcomes, ledger) and blocks_no_anniversary(ledger)
+
+  claim puts_anniversaries_first(inputs, outcomes)
+
+  prove every cleared: Ledger {
+    if settles_anniversaries(cleared, ledger) { puts_anniversaries_first(inputs, outcomes) }
+  } by {
+    clearing_carries_over(inputs, outcomes, ledger, cleared)
+  }
+}
+
+proof fn clearing_carries_over(
+  inputs: Inputs,
+  outcomes: [Outcome],
+  ledger: Ledger,
+  cleared: Ledger,
+) {
+  require describes(inputs, outcomes, ledger) and settles_anniversaries(cleared, ledger)
+
+  claim puts_anniversaries_first(inputs, outcomes)
+
+  spec kept = inputs.without_ordinary(outcomes)
+  prove describes(inputs, kept, cleared)
+  prove every terms in inputs.requests {
+    if cleared.has_nothing_for(terms) { inputs.has_nothing_for(kept, terms) }
+  } by {
+    room_carries_over(inputs, kept, cleared, terms)
   }
 }
 

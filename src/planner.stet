@@ -4,7 +4,11 @@ import ./calendar { Mass }
 import ./ledger { Entry, Ledger, load, traded }
 import ./promises { has_only_promises, is_kept }
 import ./request { Terms }
-import ./turns { had_its_turn, is_ahead, turns_stand, was_turn_of }
+import ./turns {
+  anniversaries_had_their_turns, blocks_no_anniversary, had_its_turn, is_ahead, is_finished,
+  is_ready_for_a_round, settles_anniversaries, turns_of_anniversaries_stand, turns_stand,
+  was_turn_of,
+}
 
 // Anniversaries come first, and then the requests that were received earliest. The sort is stable,
 // so requests of the same day stay in the order they were listed.
@@ -297,16 +301,31 @@ fn Search.make_room(edit self, edit ledger: Ledger, request: Size) -> Bool {
 pub fn place_all(edit ledger: Ledger) {
   proved require has_only_promises(ledger) and every entry in ledger.entries { is_kept(entry) }
 
-  claim ledger.continues(old ledger)
-  claim every entry in ledger.entries { ledger.is_settled(entry) }
-  claim every request, entry in ledger.entries {
-    if entry.terms.promise is none and entry.mass is none { had_its_turn(ledger, request) }
+  claim ledger.continues(old ledger) and is_finished(ledger)
+
+  // Each new round places an anniversary that was waiting, and none loses its place, so this ends.
+  loop {
+    invariant ledger.continues(old ledger) and is_ready_for_a_round(ledger)
+
+    if take_turns(edit ledger) { return }
+    spec whole = ledger
+    ledger.clear_ordinary()
+    proof turns_of_anniversaries_stand(whole, ledger)
   }
+}
+
+// Gives a turn to each request that has no promise and no Mass. Returns false, and stops, if it
+// finds that ordinary requests are in the way of an anniversary.
+fn take_turns(edit ledger: Ledger) -> Bool {
+  proved require is_ready_for_a_round(ledger)
+
+  claim ledger.keeps_places_of(old ledger) and anniversaries_had_their_turns(ledger)
+  claim if result { is_finished(ledger) }
 
   order = priority_order(ledger)
   var search = Search(ledger, order), unplaced = List<Size>()
   for turn, request in order {
-    invariant ledger.continues(old ledger) and search.fits(ledger)
+    invariant ledger.keeps_places_of(old ledger) and search.fits(ledger)
     invariant every each in unplaced {
       order[..turn].has(each)
         and ledger.is_settled(ledger.entries[each])
@@ -314,25 +333,59 @@ pub fn place_all(edit ledger: Ledger) {
     }
 
     invariant every each, entry in ledger.entries {
-      if entry.terms.promise is none {
+      if entry.terms.promise is none and not (old ledger).is_placed(each) {
         order[..turn].has(each) == (entry.mass is not none or unplaced.has(each))
       }
     }
 
-    if ledger.entries[request].terms.promise is not none { continue }
+    if ledger.entries[request].terms.promise is not none or ledger.is_placed(request) { continue }
     spec before = ledger
-    if not search.take_turn(edit ledger, request, unplaced) {
-      // The ledger as it stands is the evidence that this request had its turn.
-      prove was_turn_of(before, request, ledger)
-      unplaced.push(request)
-    }
-
+    how = search.take_turn(edit ledger, request, unplaced)
     proof turns_stand(before, ledger)
+    proof turns_stand(old ledger, ledger)
+    if how is :turned_away {
+      // In the first round, the ledger as it stands is the evidence that this request had its turn.
+      prove had_its_turn(old ledger, request) or was_turn_of(before, request, ledger)
+      unplaced.push(request)
+    } else if how is :made_room
+        and ledger.entries[request].terms.is_ordinary()
+        and search.blocks_an_anniversary(ledger) {
+      return false
+    }
   }
+
+  not search.blocks_an_anniversary(ledger)
 }
 
-// Places a request, or returns false and changes nothing. `unplaced` were turned away before it.
-fn Search.take_turn(edit self, edit ledger: Ledger, request: Size, unplaced: [Size]) -> Bool {
+// Whether an anniversary that has no Mass could have one if it weren't for the ordinary requests.
+// That can come about when one of them makes another anniversary change its hour.
+fn Search.blocks_an_anniversary(self, ledger: Ledger) -> Bool {
+  proved require @fits(ledger)
+
+  claim result or blocks_no_anniversary(ledger)
+
+  var cleared = copy ledger
+  cleared.clear_ordinary()
+  for request, entry in cleared.entries {
+    invariant every earlier in cleared.entries[..request] {
+      earlier.terms.is_ordinary() or cleared.is_settled(earlier)
+    }
+
+    if entry.terms.is_ordinary() or entry.terms.promise is not none or entry.mass is not none {
+      continue
+    }
+
+    if best_open(cleared, request, @choices[request]) is not none { return true }
+  }
+
+  prove settles_anniversaries(cleared, ledger)
+  false
+}
+
+type Turn = found_open | made_room | turned_away
+
+// Places a request, or turns it away and changes nothing. `unplaced` were turned away before it.
+fn Search.take_turn(edit self, edit ledger: Ledger, request: Size, unplaced: [Size]) -> Turn {
   require not ledger.is_placed(request)
   proved require @fits(ledger) and ledger.entries[request].terms.promise is none
   proved require every each in unplaced {
@@ -340,7 +393,7 @@ fn Search.take_turn(edit self, edit ledger: Ledger, request: Size, unplaced: [Si
   }
 
   claim ledger.keeps_places_of(old ledger) and @fits(ledger)
-  claim if result {
+  claim if result is not :turned_away {
     ledger.is_placed(request)
   } else {
     ledger.entries == old ledger.entries
@@ -353,10 +406,10 @@ fn Search.take_turn(edit self, edit ledger: Ledger, request: Size, unplaced: [Si
 
   claim every each in unplaced { ledger.is_settled(ledger.entries[each]) }
 
-  if place_directly(edit ledger, request, @choices[request]) { return true }
-  if not @make_room(edit ledger, request) { return false }
+  if place_directly(edit ledger, request, @choices[request]) { return :found_open }
+  if not @make_room(edit ledger, request) { return :turned_away }
   @offer_again(edit ledger, unplaced)
-  true
+  :made_room
 }
 
 // A move can free a family's share, or open a Mass to sharing. Those who were turned away have the

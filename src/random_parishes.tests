@@ -113,9 +113,9 @@ fn feast_scene(edit rng: Rng) -> Scene {
   Scene { parish: parish_of(masses, requests, sharing(3 + rng.below(3))), today: march(3) }
 }
 
-pub fn feast_scenes(seed: u32) -> List<Scene> {
+pub fn feast_scenes(seed: u32, count: Size = 20) -> List<Scene> {
   var rng = random.new(seed), scenes = List<Scene>()
-  for _ in 0..20 { scenes.push(feast_scene(edit rng)) }
+  for _ in 0..count { scenes.push(feast_scene(edit rng)) }
   scenes
 }
 

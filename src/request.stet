@@ -34,6 +34,9 @@ pub type Offering = Decimal(2) where it >= 0
 
 pub data Request { id: Text, donor: Text, intention: Text, offering: Offering = 0, terms: Terms }
 
+// Whether a request has neither of the things that put one first: a promise or an anniversary.
+pub fn Terms.is_ordinary(self) -> Bool { @promise is none and @timing is not :anniversary }
+
 pub fn Terms.days_from_wish(self, date: Date) -> Int { time.days_between(@date, date).abs() }
 
 pub fn Terms.is_preferred_time(self, at: TimeOfDay) -> Bool { @time is none or @time == at }

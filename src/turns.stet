@@ -38,3 +38,61 @@ pub proof fn turns_stand(before: Ledger, after: Ledger) {
     }
   }
 }
+
+pub spec fn anniversaries_had_their_turns(ledger: Ledger) -> Bool {
+  every request, entry in ledger.entries {
+    if entry.terms.promise is none and entry.terms.timing is :anniversary and entry.mass is none {
+      had_its_turn(ledger, request)
+    }
+  }
+}
+
+// The promises are kept, and each request that has nothing either had its turn in an earlier round,
+// or is behind all that are placed.
+pub spec fn is_ready_for_a_round(ledger: Ledger) -> Bool {
+  every request, entry in ledger.entries {
+    is_kept(entry)
+      and if entry.terms.promise is none and entry.mass is none {
+        had_its_turn(ledger, request)
+          or every i, other in ledger.entries { other.mass is none or is_ahead(ledger, i, request) }
+      } else {
+        true
+      }
+  }
+}
+
+// No ordinary request had a Mass at an anniversary's turn, so clearing them undoes no such turn.
+pub proof fn turns_of_anniversaries_stand(whole: Ledger, cleared: Ledger) {
+  require cleared.is_cleared_from(whole) and anniversaries_had_their_turns(whole)
+
+  claim anniversaries_had_their_turns(cleared)
+
+  prove every request, entry in whole.entries {
+    every earlier: Ledger {
+      if entry.terms.timing is :anniversary and was_turn_of(earlier, request, whole) {
+        was_turn_of(earlier, request, cleared)
+      }
+    }
+  }
+}
+
+pub spec fn blocks_no_anniversary(ledger: Ledger) -> Bool {
+  any cleared: Ledger { settles_anniversaries(cleared, ledger) }
+}
+
+// `cleared` is `whole` without its ordinary requests, and still has nothing for a waiting
+// anniversary.
+pub spec fn settles_anniversaries(cleared: Ledger, whole: Ledger) -> Bool {
+  cleared.is_cleared_from(whole)
+    and every entry in cleared.entries { entry.terms.is_ordinary() or cleared.is_settled(entry) }
+}
+
+// All that the planner promises about those who go without.
+pub spec fn is_finished(ledger: Ledger) -> Bool {
+  blocks_no_anniversary(ledger) and every request, entry in ledger.entries {
+    ledger.is_settled(entry)
+      and (entry.terms.promise is not none
+        or entry.mass is not none
+        or had_its_turn(ledger, request))
+  }
+}
