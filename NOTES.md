@@ -9,6 +9,13 @@
   take it back, as is done for an anniversary.
 - Does an anniversary count toward its family's share of the popular Masses? Here it does, and it is
   refused once the share is used up. The pastor can give one family a larger share.
+- Should an anniversary that is beyond the schedule hold its family's share? Here it doesn't. So under
+  a limit by quarter or year, the family's ordinary request can be promised the share first, and the
+  anniversary is refused once the schedule reaches it.
+- Should a new policy apply to Masses that have been celebrated? Here it does, so lowering a limit or
+  ending sharing can stop the book over a past promise. Releasing that promise treats the request as
+  never met: its donor gets a waiting letter, or a second Mass if its days reach that far. The
+  alternative is to exempt past promises, or to give each policy a first date.
 - The spec doesn't say what happens when the book is planned again after confirmations have gone
   out. Here a recorded decision is a promise, and not even a new anniversary displaces it.
 - Is a request forwarded as soon as its donor allows it? Here it is forwarded only when the parish
@@ -52,4 +59,6 @@
   the change is undone or the promise is released. That includes past promises, so extend a
   schedule by moving `through`, and leave `from` and the old rows alone.
 - A request that is waiting gets a letter whatever `--since` says.
-- The bulletin names no donor and no offering.
+- `--since` goes by whole days, so after two records in one day, the second list repeats the first.
+- Today's Masses aren't given out, and a request for one is told that the date has passed.
+- The bulletin names no donor and no offering. It leaves out days that the schedule doesn't cover.

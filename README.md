@@ -89,6 +89,8 @@ panic, is only tested.
 These are proved of every book that `book.plan` returns (src/rules.stet and src/book.stet):
 
 - Each request has exactly one outcome: placed at a Mass of the schedule, forwarded or waiting.
+- No Mass is in it twice, even under two spellings of its place. Which spellings are one place is only
+  tested.
 - A request is forwarded only if its donor agreed.
 - A Mass is shared only if all of its donors agreed, and within the policy's days of the week and
   number. A reserved Mass takes no request.
@@ -114,7 +116,7 @@ These are proved too, of requests that have no promise yet (src/fairness.stet):
   have had room. See the first two questions in NOTES.md.
 - A request with no Mass is forwarded exactly when its donor agreed, its dates are neither past nor
   beyond the schedule, and the Masses that it could have are full, reserved or over its family's
-  share. Otherwise it waits, and its reason is true.
+  share. Otherwise it waits, and its reason is true, if today's Masses count as past.
 
 It's also proved that a parish gets a book unless it lists a Mass or an id twice, or no book could
 keep its promises. And when the planner looks for an open Mass, it finds the best by the order in
@@ -136,4 +138,5 @@ they find are only tested, against a plain model and on examples.
 
 The tests plan random parishes that cross months, quarters and years, follow an office through a
 season of arrivals, records and releases, and read the printed reports back. A year with 5,000
-requests is planned in a few seconds at most.
+requests is usually planned in a second or two. Making room is the slow part: with a dozen
+intentions to every Mass, and half of the donors free to move all year, it takes about half a minute.
