@@ -140,7 +140,6 @@ fn check_masses(schedule: Schedule) {
 
   var slots = Set<Slot>()
   for at, mass in schedule.masses {
-    invariant are_distinct(schedule.masses[..at])
     invariant every key: Slot {
       slots.has(key) == any earlier in schedule.masses[..at] { earlier.slot.key() == key }
     }

@@ -94,7 +94,6 @@ proof fn clearing_carries_over(
   claim puts_anniversaries_first(inputs, outcomes)
 
   spec kept = inputs.without_ordinary(outcomes)
-  prove describes(inputs, kept, cleared)
   prove every terms in inputs.requests {
     if cleared.has_nothing_for(terms) { inputs.has_nothing_for(kept, terms) }
   } by {

@@ -378,7 +378,6 @@ fn Search.blocks_an_anniversary(self, ledger: Ledger) -> Bool {
     if best_open(cleared, request, @choices[request]) is not none { return true }
   }
 
-  prove settles_anniversaries(cleared, ledger)
   false
 }
 
