@@ -9,12 +9,12 @@
   take it back, as is done for an anniversary.
 - Does an anniversary count toward its family's share of the popular Masses? Here it does, and it is
   refused once the share is used up. The pastor can give one family a larger share.
-- Should an anniversary that is beyond the schedule hold its family's share? Here it doesn't. So under
-  a limit by quarter or year, the family's ordinary request can be promised the share first, and the
-  anniversary is refused once the schedule reaches it.
-- Should a new policy apply to Masses that have been celebrated? Here it does, so lowering a limit or
-  ending sharing can stop the book over a past promise. Releasing that promise treats the request as
-  never met: its donor gets a waiting letter, or a second Mass if its days reach that far. The
+- Should an anniversary that is beyond the schedule hold its family's share? Here it doesn't. So
+  under a limit by quarter or year, the family's ordinary request can be promised the share first,
+  and the anniversary is refused once the schedule reaches it.
+- Should a new policy apply to Masses that have been celebrated? Here it does, so lowering a limit
+  or ending sharing can stop the book over a past promise. Releasing that promise treats the request
+  as never met: its donor gets a waiting letter, or a second Mass if its days reach that far. The
   alternative is to exempt past promises, or to give each policy a first date.
 - The spec doesn't say what happens when the book is planned again after confirmations have gone
   out. Here a recorded decision is a promise, and not even a new anniversary displaces it.
@@ -51,8 +51,8 @@
 - A request for a date beyond the schedule isn't moved to an earlier Mass. It waits for that date.
 - Each intention at a popular Mass counts toward its family's share, even if the Mass is shared.
   Periods follow the civil calendar, and a vigil Mass belongs to its own date.
-- Family names are one family if they differ only in case, spacing, invisible characters or the shape
-  of an apostrophe or a hyphen. So "Mc Donald" is "McDonald", but "Nunez" isn't "Núñez".
+- Family names are one family if they differ only in case, spacing, invisible characters or the
+  shape of an apostrophe or a hyphen. So "Mc Donald" is "McDonald", but "Nunez" isn't "Núñez".
 - The schedule's places are compared in the same way. A promise keeps its place as it was spelled
   then, so respelling a place breaks the promises there.
 - If a change to the schedule, the policy or a request breaks a promise, the book is refused until

@@ -89,8 +89,8 @@ panic, is only tested.
 These are proved of every book that `book.plan` returns (src/rules.stet and src/book.stet):
 
 - Each request has exactly one outcome: placed at a Mass of the schedule, forwarded or waiting.
-- No Mass is in it twice, even under two spellings of its place. Which spellings are one place is only
-  tested.
+- No Mass is in it twice, even under two spellings of its place. Which spellings are one place is
+  only tested.
 - A request is forwarded only if its donor agreed.
 - A Mass is shared only if all of its donors agreed, and within the policy's days of the week and
   number. A reserved Mass takes no request.
@@ -139,4 +139,5 @@ they find are only tested, against a plain model and on examples.
 The tests plan random parishes that cross months, quarters and years, follow an office through a
 season of arrivals, records and releases, and read the printed reports back. A year with 5,000
 requests is usually planned in a second or two. Making room is the slow part: with a dozen
-intentions to every Mass, and half of the donors free to move all year, it takes about half a minute.
+intentions to every Mass, and half of the donors free to move all year, it takes about half a
+minute.

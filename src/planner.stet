@@ -297,7 +297,8 @@ fn Search.make_room(edit self, edit ledger: Ledger, request: Size) -> Bool {
 }
 
 // Takes the requests that have no promise in turn. One that has a Mass may be moved for a later
-// one, but always to another Mass that its donor accepts.
+// one, to another Mass that its donor accepts. If such a move leaves ordinary requests in the way
+// of an anniversary, they all give up their Masses, and there's another round of turns.
 pub fn place_all(edit ledger: Ledger) {
   proved require has_only_promises(ledger) and every entry in ledger.entries { is_kept(entry) }
 

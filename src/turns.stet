@@ -50,14 +50,11 @@ pub spec fn anniversaries_had_their_turns(ledger: Ledger) -> Bool {
 // The promises are kept, and each request that has nothing either had its turn in an earlier round,
 // or is behind all that are placed.
 pub spec fn is_ready_for_a_round(ledger: Ledger) -> Bool {
-  every request, entry in ledger.entries {
-    is_kept(entry)
-      and if entry.terms.promise is none and entry.mass is none {
-        had_its_turn(ledger, request)
-          or every i, other in ledger.entries { other.mass is none or is_ahead(ledger, i, request) }
-      } else {
-        true
-      }
+  every entry in ledger.entries { is_kept(entry) } and every request, entry in ledger.entries {
+    if entry.terms.promise is none and entry.mass is none {
+      had_its_turn(ledger, request)
+        or every i, other in ledger.entries { other.mass is none or is_ahead(ledger, i, request) }
+    }
   }
 }
 
