@@ -63,7 +63,7 @@ test "no ordinary request is in the way of an anniversary that goes without" (se
 }
 
 test "nobody goes without because of a request with lower priority" (seed: u32) {
-  for scene in scenes_with_and_without_promises(seed) + feast_scenes(seed, 5) {
+  for scene in scenes_with_and_without_promises(seed) + feast_scenes(seed) {
     books = scene.growing_books()
     expect placed_ids(books[books.size - 1]).sorted() == placed_ids(scene.book()).sorted()
     for turn in 1..books.size {

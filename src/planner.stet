@@ -345,7 +345,7 @@ fn take_turns(edit ledger: Ledger) -> Bool {
     proof turns_stand(before, ledger)
     proof turns_stand(old ledger, ledger)
     if how is :turned_away {
-      // In the first round, the ledger as it stands is the evidence that this request had its turn.
+      // The evidence of its turn is from an earlier round, or else it's the ledger as it stands.
       prove had_its_turn(old ledger, request) or was_turn_of(before, request, ledger)
       unplaced.push(request)
     } else if how is :made_room

@@ -100,8 +100,14 @@ pub fn random_scenes(seed: u32, count: Size = 5) -> List<Scene> {
 fn feast_scene(edit rng: Rng) -> Scene {
   masses = [mass(7, 8), popular(7, 9), popular(8, 8), popular(9, 8)]
   var requests = List<Terms>()
-  for _ in 0..6 + rng.below(5) {
-    timing = pick(edit rng, [Timing.anniversary, :anniversary, :anniversary, :fixed, :flexible(1)])
+  anniversaries = 3 + rng.below(4)
+  for at in 0..anniversaries + 2 + rng.below(4) {
+    timing: Timing = if at < anniversaries {
+      :anniversary
+    } else {
+      pick(edit rng, [Timing.fixed, :fixed, :flexible(1)])
+    }
+
     requests.push(Terms {
       ..asks("family {rng.below(3)}", pick(edit rng, [7, 7, 7, 8, 9]), timing),
       time: if rng.below(8) == 0 { oclock(8 + rng.below(2)) } else { none },
