@@ -1,27 +1,10 @@
 # Notes
 
 ## Open questions about the spec
-- Should an anniversary change its hour just to free its family's share for a second anniversary, or
-  to empty a shared Mass for one? Here it doesn't. If it changes its hour for some other request,
-  the waiting anniversary gets what that frees, ahead of every ordinary request.
-- Should the date received be as strict? Here a move can free a share or a Mass after a request's
-  turn has passed, and a later request that has the Mass by then keeps it. The alternative is to
-  take it back, as is done for an anniversary.
-- Does an anniversary count toward its family's share of the popular Masses? Here it does, and it is
-  refused once the share is used up. The pastor can give one family a larger share.
-- Should an anniversary that is beyond the schedule hold its family's share? Here it doesn't. So
-  under a limit by quarter or year, the family's ordinary request can be promised the share first,
-  and the anniversary is refused once the schedule reaches it.
 - Should a new policy apply to Masses that have been celebrated? Here it does, so lowering a limit
   or ending sharing can stop the book over a past promise. Releasing that promise treats the request
   as never met: its donor gets a waiting letter, or a second Mass if its days reach that far. The
   alternative is to exempt past promises, or to give each policy a first date.
-- The spec doesn't say what happens when the book is planned again after confirmations have gone
-  out. Here a recorded decision is a promise, and not even a new anniversary displaces it.
-- Is a request forwarded as soon as its donor allows it? Here it is forwarded only when the parish
-  has no place for it.
-- Should a donor who agreed to both get a shared Mass on the date, or a Mass alone on a nearby one?
-  Here it is the Mass alone.
 
 ## Rules that must always hold
 1. My request is placed once, forwarded, or shown as waiting. It is never lost or doubled.
@@ -35,20 +18,26 @@
 
 ## Other rules
 - After anniversaries, requests go by the date received, and then by their order in the list.
-- A request gets the nearest date that is open. Ties go to the time that was asked for, then to a
-  Mass that isn't popular, and then to the earlier Mass.
+- A recorded decision is a promise, and not even a new anniversary displaces it.
+- A Mass alone on a nearby date comes before a shared one on the date that was asked for.
+- Otherwise a request gets the nearest date that is open. Ties go to the time that was asked for,
+  then to a Mass that isn't popular, and then to the earlier Mass.
 - A request with no promise yet may be moved, within its donor's wishes, for a later one that would
   otherwise get nothing. Of several who could move, the last to ask is tried first. Only an ordinary
   request can lose its place altogether, and only when a move lets a waiting anniversary in.
-- Room is made by moving one request out of a Mass for one coming in. A shared Mass isn't emptied
-  for one donor, and a family's request isn't moved just to free its share.
+- Room is made by moving one request out of a Mass for one coming in. Nobody changes hour or date
+  just to free a family's share or to empty a shared Mass, even for an anniversary.
 - If one request can step aside at a later one's turn, it does. Under a family limit or sharing, a
   way that needs several to move may be missed.
 - A request that was turned away has first claim on a Mass that a later move opens to it. But nobody
-  is moved for an ordinary request once its turn has passed.
-- A request is forwarded only if its Masses are full or reserved, or its family's share is used up.
-  It waits if its dates have passed, have no such Mass, or run past the end of the schedule.
+  is moved for an ordinary request once its turn has passed. So if a move frees a share or a Mass
+  after that, a later ordinary request that has the Mass by then keeps it.
+- Forwarding is a last resort. A request is forwarded only if its Masses are full or reserved, or
+  its family's share is used up. It waits if its dates have passed, have no such Mass, or run past
+  the end of the schedule.
 - A request for a date beyond the schedule isn't moved to an earlier Mass. It waits for that date.
+- An anniversary counts toward its family's share, and is refused a popular Mass once that is used
+  up. One that is beyond the schedule holds no share, so an ordinary request may be promised it first.
 - Each intention at a popular Mass counts toward its family's share, even if the Mass is shared.
   Periods follow the civil calendar, and a vigil Mass belongs to its own date.
 - Family names are one family if they differ only in case, spacing, invisible characters or the

@@ -42,6 +42,10 @@ See [the example](example/parish.json). Dates are written as 2027-03-07, and tim
 A Mass may also be `popular`, have a `place`, or be `reserved_for` an intention of the parish's own.
 A blank `reserved_for` is refused, and so is a `through` that comes before its `from`.
 
+Make the schedule cover the whole period of the family limit: through December 31, say, for a limit
+by the year. An anniversary beyond the schedule holds no share, so its family's ordinary requests
+could be promised all of it before the schedule reaches the anniversary.
+
 ### requests.csv
 
 See [the example](example/requests.csv). It's UTF-8, and other columns are ignored.
@@ -113,7 +117,7 @@ These are proved too, of requests that have no promise yet (src/fairness.stet):
 - Requests take their turns: anniversaries, and then those that were received earliest. That is, a
   request goes without only if there is some seating of the promises and those ahead of it that
   leaves it no Mass, and those all keep a place. That seating needn't be the book's, and another may
-  have had room. See the first two questions in NOTES.md.
+  have had room, since NOTES.md's rules on making room allow only some moves.
 - A request with no Mass is forwarded exactly when its donor agreed, its dates are neither past nor
   beyond the schedule, and the Masses that it could have are full, reserved or over its family's
   share. Otherwise it waits, and its reason is true, if today's Masses count as past.

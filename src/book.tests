@@ -52,6 +52,17 @@ test "a request for a date beyond the schedule waits for it, and isn't moved to 
   expect outcomes([mass(31)], [in_april]) == [:waiting(:beyond_schedule)]
 }
 
+test "an anniversary counts toward its family's share, but not while it is beyond the schedule" {
+  requests = [asks("Ng", 7), asks("Ng", 21, :anniversary), asks("Ng", 28, :anniversary)]
+  expect outcomes([popular(7), popular(21), popular(28)], requests)
+    == [:waiting(:family_limit), :placed(slot(21, 10)), :waiting(:family_limit)]
+
+  var parish = parish_of([popular(7)], requests)
+  parish.schedule.through = march(14)
+  expect plan(parish, march(1)).outcomes
+    == [:placed(slot(7, 10)), :waiting(:beyond_schedule), :waiting(:beyond_schedule)]
+}
+
 test "an empty schedule or an empty list of requests is planned" {
   expect outcomes([], [asks("Ng", 7)]) == [:waiting(:no_mass)]
   expect outcomes([mass(7)], []).is_empty()

@@ -87,6 +87,12 @@ test "a share that a move frees goes to the request that was turned away first" 
     == [slot(8), slot(14, 10), slot(7, 10), none]
 }
 
+test "a later request keeps its Mass when a move frees the share of one that was turned away" {
+  requests = [asks("Ng", 7, :flexible(1)), asks("Ng", 14), asks("Diaz", 14), asks("Roy", 7)]
+  expect seats([popular(7), mass(8), popular(14)], requests)
+    == [slot(8), none, slot(14, 10), slot(7, 10)]
+}
+
 test "a request that couldn't step aside for its own family is still asked for another" {
   requests = [asks("Ng", 7, :flexible(1)), asks("Ng", 7), asks("Roy", 7)]
   expect seats([popular(7), popular(8)], requests) == [slot(8, 10), none, slot(7, 10)]
@@ -146,9 +152,16 @@ fn seats_after_anniversaries(ordinary: [Terms]) -> List<Slot?> {
   seats([mass(7, 8), popular(7, 10), popular(14)], anniversaries + ordinary, sharing(2))
 }
 
-// This is an open question in NOTES.md.
 test "an anniversary doesn't change its hour just to free its family's share" {
   expect seats_after_anniversaries([]) == [slot(7, 8), slot(7, 10), none]
+}
+
+test "nobody changes hour just to empty a shared Mass, even for an anniversary" {
+  any_hour = sharer(asks("Ng", 7, :anniversary))
+  at_five = Terms { ..any_hour, time: oclock(17) }
+  alone_at_eight = Terms { ..asks("Roy", 7, :anniversary), time: oclock(8) }
+  expect seats([mass(7, 8), mass(7, 17)], [any_hour, at_five, any_hour, alone_at_eight], sharing(3))
+    == [slot(7, 8), slot(7, 17), slot(7, 8), none]
 }
 
 test "a share that an anniversary gives up goes to a waiting one, before an ordinary request" {
