@@ -13,7 +13,7 @@ import ./planner
 import ./policy { Policy }
 import ./promises { Broken, Conflict }
 import ./request { Promise, Request, Terms }
-import ./rules { is_allowed }
+import ./rules { is_allowed, stands_under_any_policy }
 import ./wording { long_slot }
 
 pub data Parish { schedule: Schedule, policy: Policy, requests: List<Request> }
@@ -78,6 +78,19 @@ pub fn plan(take parish: Parish, today: Date) -> Book {
       and have_distinct_ids(given.requests)
       and given.inputs(today).allow_a_book() {
     succeeds
+  }
+
+  // No policy gets a celebrated Mass blamed for a refusal, wherever its request is in the list.
+  claim if fails Problem.broken_promise(id, _) {
+    any at, request in given.requests {
+      request.id == id
+        and not stands_under_any_policy(
+          at,
+          given.schedule.masses,
+          today,
+          given.inputs(today).requests,
+        )
+    }
   }
 
   check_ids(parish.requests)
@@ -158,6 +171,9 @@ fn decide(schedule: Schedule, policy: Policy, requests: [Terms], today: Date) ->
 
   claim if succeeds { puts_anniversaries_first(inputs, result) }
   claim if are_distinct(schedule.masses) and inputs.allow_a_book() { succeeds }
+  claim if fails Broken { request, .. } {
+    not stands_under_any_policy(request, schedule.masses, today, requests)
+  }
 
   check_masses(schedule)
   var ledger = Ledger(schedule, policy, today, requests)

@@ -1,4 +1,7 @@
+import random { Rng }
 import ./calendar { Mass }
+import ./model { keeps_the_policy, promise_conflicts }
+import ./random_parishes { random_scenes, shifted }
 import ./request { Decision }
 import ./samples { asks, date, march, mass, oclock, parish_of, popular, slot }
 
@@ -119,6 +122,39 @@ test "a promise that can't be kept is reported" {
     "1",
     :not_permitted,
   )
+}
+
+// Changes something other than the policy, which may break a promise.
+fn disturb(edit parish: Parish, edit rng: Rng) {
+  if parish.requests.is_empty() or parish.schedule.masses.is_empty() { return }
+  edit terms = parish.requests[rng.below(parish.requests.size)].terms
+  at = rng.below(parish.schedule.masses.size)
+  match rng.below(5) {
+    0 => _ = parish.schedule.masses.remove(at)
+    1 => parish.schedule.masses[at].reserved_for = "The parish"
+    2 => terms.date = shifted(terms.date, 2)
+    3 => terms.may_share = false
+    else => terms.may_forward = false
+  }
+}
+
+test "after any changes, a book is refused exactly when a promise is broken, and names one" (
+  seed: u32,
+) {
+  var rng = random.new(Int(seed) + 1)
+  for first in random_scenes(seed, 10) {
+    var scene = first.with_new_policy(edit rng)
+    for _ in 0..rng.below(3) { disturb(edit scene.parish, edit rng) }
+    requests = scene.parish.requests
+    book = scene.book() catch Problem.broken_promise(id, conflict) {
+      named = requests.first_where(each => each.id == id) else panic("a refusal names a request")
+      expect promise_conflicts(scene.parish, scene.today, named).has(conflict)
+      continue
+    }
+
+    expect requests.all(request => promise_conflicts(scene.parish, scene.today, request).is_empty())
+    expect keeps_the_policy(book)
+  }
 }
 
 test "a new decision is promised today, and an old promise keeps its date" {

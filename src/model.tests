@@ -1,10 +1,11 @@
 // A slow, plain account of a book, written from SPEC.md and NOTES.md. It calls none of the
 // library's rules, so that a slip in one of them can't change both.
 import time { Date }
-import ./book { Book }
+import ./book { Book, Parish }
 import ./calendar { Mass, Slot }
 import ./outcome { Outcome, Reason }
-import ./policy { Period }
+import ./policy { Period, Policy }
+import ./promises { Conflict }
 import ./request { Request, Terms }
 
 pub data Seat { terms: Terms, mass: Mass }
@@ -34,12 +35,14 @@ fn leeway(terms: Terms) -> Int {
 
 fn distance(a: Date, b: Date) -> Int { (a.day_number() - b.day_number()).abs() }
 
-// Whether the donor wants this Mass, and it may still be given out.
-pub fn suits(book: Book, terms: Terms, mass: Mass) -> Bool {
+fn wants(terms: Terms, mass: Mass) -> Bool {
   distance(mass.slot.date, terms.date) <= leeway(terms)
     and (terms.timing is :flexible(_) or (terms.time else mass.slot.time) == mass.slot.time)
-    and mass.slot.date > book.today
-    and terms.date <= book.parish.schedule.through
+}
+
+// Whether the donor wants this Mass, and it may still be given out.
+pub fn suits(book: Book, terms: Terms, mass: Mass) -> Bool {
+  wants(terms, mass) and mass.slot.date > book.today and terms.date <= book.parish.schedule.through
 }
 
 fn first_month(per: Period, date: Date) -> (Int, Int) {
@@ -50,19 +53,19 @@ fn first_month(per: Period, date: Date) -> (Int, Int) {
   }
 }
 
-fn has_room(book: Book, seats: [Seat], terms: Terms, mass: Mass) -> Bool {
+fn has_room(policy: Policy, seats: [Seat], terms: Terms, mass: Mass) -> Bool {
   if mass.reserved_for is not none { return false }
   others = seats.filter(seat => seat.mass == mass)
   if others.is_empty() { return true }
-  sharing = book.parish.policy.sharing else return false
+  sharing = policy.sharing else return false
   sharing.days.any(day => Int(day) + 1 == mass.slot.date.weekday())
     and others.size < sharing.max_intentions
     and terms.may_share
     and others.all(seat => seat.terms.may_share)
 }
 
-fn has_share_left(book: Book, seats: [Seat], terms: Terms, mass: Mass) -> Bool {
-  limit = book.parish.policy.family_limit
+fn has_share_left(policy: Policy, seats: [Seat], terms: Terms, mass: Mass) -> Bool {
+  limit = policy.family_limit
   used = seats.count(
     seat => seat.terms.family == terms.family
       and seat.mass.is_popular
@@ -74,20 +77,57 @@ fn has_share_left(book: Book, seats: [Seat], terms: Terms, mass: Mass) -> Bool {
 // Whether a request could be added at this Mass, under the book's policy, with these seats taken.
 pub fn is_open(book: Book, seats: [Seat], terms: Terms, mass: Mass) -> Bool {
   suits(book, terms, mass)
-    and has_room(book, seats, terms, mass)
-    and has_share_left(book, seats, terms, mass)
+    and has_room(book.parish.policy, seats, terms, mass)
+    and has_share_left(book.parish.policy, seats, terms, mass)
 }
 
-// Whether each seat is within the policy, given all the others.
+// What is wrong with a seat, given all the others. A Mass that has been celebrated only has to be
+// unreserved, and shared by consent.
+fn seat_conflicts(policy: Policy, today: Date, others: [Seat], seat: Seat) -> List<Conflict> {
+  var conflicts = List<Conflict>()
+  if seat.mass.slot.date > today {
+    if not has_room(policy, others, seat.terms, seat.mass) { conflicts.push(:no_room) }
+    if not has_share_left(policy, others, seat.terms, seat.mass) { conflicts.push(:family_limit) }
+  } else if seat.mass.reserved_for is not none
+      or others.any(
+        other => other.mass == seat.mass and not (other.terms.may_share and seat.terms.may_share)
+      ) {
+    conflicts.push(:no_room)
+  }
+
+  conflicts
+}
+
 pub fn keeps_the_policy(book: Book) -> Bool {
   seats = seats_of(book)
   for at, seat in seats {
     others = seats[..at] + seats[at + 1..]
-    if not has_room(book, others, seat.terms, seat.mass) { return false }
-    if not has_share_left(book, others, seat.terms, seat.mass) { return false }
+    if not seat_conflicts(book.parish.policy, book.today, others, seat).is_empty() { return false }
   }
 
   true
+}
+
+fn promised_seat(parish: Parish, terms: Terms) -> Seat? {
+  :mass(slot) = try terms.promise?.decision else return none
+  Seat { terms, mass: try parish.schedule.masses.first_where(mass => mass.slot == slot) }
+}
+
+// Every reason why one request's promise can't be kept beside all the others.
+pub fn promise_conflicts(parish: Parish, today: Date, request: Request) -> List<Conflict> {
+  terms = request.terms
+  promise = terms.promise else return []
+  if promise.decision is :forwarding {
+    return if terms.may_forward { [] } else { [:not_permitted] }
+  }
+
+  seat = promised_seat(parish, terms) else return [:no_such_mass]
+  others = parish.requests
+    .filter(other => other.id != request.id)
+    .filter_map(other => promised_seat(parish, other.terms))
+  var conflicts = seat_conflicts(parish.policy, today, others, seat)
+  if not wants(terms, seat.mass) { conflicts.push(:not_wanted) }
+  conflicts
 }
 
 pub fn open_masses(book: Book, seats: [Seat], terms: Terms) -> List<Mass> {
@@ -121,7 +161,11 @@ pub fn outcome_without_mass(book: Book, terms: Terms) -> Outcome {
   if terms.may_forward { return :forwarded }
   seats = seats_of(book)
   :waiting(
-    if wanted.any(mass => has_room(book, seats, terms, mass)) { :family_limit } else { :full }
+    if wanted.any(mass => has_room(book.parish.policy, seats, terms, mass)) {
+      :family_limit
+    } else {
+      :full
+    }
   )
 }
 

@@ -1,20 +1,29 @@
-// Follows an office through a season. Requests keep arriving, days pass, and it records its
-// decisions from time to time.
+// Follows an office through a season. Requests keep arriving, days pass, the policy changes, and it
+// records its decisions from time to time.
 import random
-import ./book { Book, plan }
+import ./book { Book }
 import ./model { keeps_the_policy, open_masses, outcome_without_mass, seats_of }
 import ./outcome { Outcome }
 import ./promises_file { Record }
-import ./random_parishes { Scene, random_scenes, shifted }
+import ./random_parishes { Scene, random_policy, random_scenes, shifted }
 import ./reports
 
 // What the donors have been told, and what has been sent away, by request id.
 data History { told: Map<Text, Outcome> = Map(), sent: Set<Text> = Set() }
 
-fn plan_with(scene: Scene, saved: [u8]) -> Book {
-  var parish = copy scene.parish
-  promises_file.read(saved).attach_to(edit parish.requests)
-  plan(parish, scene.today)
+fn with_promises(take scene: Scene, saved: [u8]) -> Scene {
+  promises_file.read(saved).attach_to(edit scene.parish.requests)
+  scene
+}
+
+fn plan_with(scene: Scene, saved: [u8]) -> Book { with_promises(scene, saved).book() }
+
+fn History.release(edit self, edit saved: List<u8>, id: Text) {
+  var record = promises_file.read(saved)
+  expect record.release(id)
+  saved = record.to_bytes()
+  _ = @told.swap_remove(id)
+  _ = @sent.swap_remove(id)
 }
 
 fn History.check(self, book: Book) {
@@ -61,11 +70,16 @@ test "all season, each donor keeps what they were told, and nothing is sent twic
         whole.parish.schedule.masses.filter(mass => mass.slot.date <= through)
 
       if rng.below(4) == 0 and rng.choice(history.told.keys()) is some(id) {
-        var record = promises_file.read(saved)
-        expect record.release(id)
-        saved = record.to_bytes()
-        _ = history.told.swap_remove(id)
-        _ = history.sent.swap_remove(id)
+        history.release(edit saved, id)
+      }
+
+      // A new policy may cost a donor a Mass that is still to come, but never a celebrated one.
+      if rng.below(8) == 0 {
+        scene.parish.policy = random_policy(edit rng)
+        while with_promises(scene, saved).broken_promise() is some(id) {
+          expect history.told.get(id) is some(:placed(slot)) and slot.date > scene.today
+          history.release(edit saved, id)
+        }
       }
 
       book = plan_with(scene, saved)

@@ -2,7 +2,7 @@
 // of a month, a quarter or a year.
 import random { Rng }
 import time { Date }
-import ./book { Book, Parish, plan }
+import ./book { Book, Parish, Problem, plan }
 import ./calendar { Mass, Slot, Weekday }
 import ./policy { FamilyLimit, Period, Policy, Sharing }
 import ./request { Family, Request, Terms, Timing }
@@ -11,6 +11,12 @@ import ./samples { asks, date, march, mass, oclock, parish_of, popular, sharing 
 pub data Scene { parish: Parish, today: Date }
 
 pub fn Scene.book(self) -> Book { plan(@parish, @today) }
+
+// The id of the request whose promise the book is refused over, if it is refused.
+pub fn Scene.broken_promise(self) -> Text? {
+  _ = @book() catch Problem.broken_promise(id, _) { return id }
+  none
+}
 
 pub fn shifted(from: Date, days: Int) -> Date {
   from.plus_days(days) else panic("the tests' dates are far from the calendar's ends")
@@ -46,7 +52,7 @@ fn random_masses(edit rng: Rng, weeks: [Date]) -> List<Mass> {
   masses
 }
 
-fn random_policy(edit rng: Rng) -> Policy {
+pub fn random_policy(edit rng: Rng) -> Policy {
   var family_limit = FamilyLimit { popular_masses: rng.below(3), per: pick(edit rng, Period.all) }
   for family in 0..3 {
     if rng.below(4) == 0 {
@@ -142,10 +148,39 @@ fn Scene.with_history(self, edit rng: Rng) -> Scene {
   later
 }
 
-// Parishes that have recorded nothing yet, and the same ones once they have.
+// The same parish once all was recorded and some of its Masses have been celebrated. The pastor has
+// a new policy, and has changed his mind about which Masses are popular.
+pub fn Scene.with_new_policy(self, edit rng: Rng) -> Scene {
+  book = @book()
+  var later = Scene { parish: @parish, today: shifted(@today, 2 + rng.below(6)) }
+  for at, edit request in later.parish.requests { request.terms.promise = book.promise_for(at) }
+  later.parish.policy = random_policy(edit rng)
+  for edit mass in later.parish.schedule.masses {
+    if rng.below(4) == 0 { mass.is_popular = not mass.is_popular }
+  }
+
+  rng.shuffle(edit later.parish.requests)
+  later
+}
+
+// The office releases each promise that it is told can't be kept.
+fn Scene.mended(take self) -> Scene {
+  var scene = self
+  while scene.broken_promise() is some(id) {
+    edit request = scene.parish.requests.first_where(each => each.id == id)
+      else panic("a refusal names a request")
+    request.terms.promise = none
+  }
+
+  scene
+}
+
+// Parishes that have recorded nothing yet, the same ones once they have, and a few whose policy has
+// changed since.
 pub fn scenes_with_and_without_promises(seed: u32) -> List<Scene> {
   var scenes = random_scenes(seed), rng = random.new(Int(seed) + 1)
   for scene in copy scenes { scenes.push(scene.with_history(edit rng)) }
+  for scene in copy scenes[..2] { scenes.push(scene.with_new_policy(edit rng).mended()) }
   scenes
 }
 

@@ -102,7 +102,7 @@ fn books_of(seed: u32) -> List<Book> {
   scenes_with_and_without_promises(seed).map(scene => scene.book())
 }
 
-// No date, and each date on which a random parish may have decided something, and the next.
+// No date, and the last few on which a random parish may have decided something, and the next.
 fn dates_to_try(book: Book) -> List<Date?> {
   var dates: List<Date?> = [none]
   for days in -3..=1 { dates.push(shifted(book.today, days)) }

@@ -18,8 +18,8 @@ pub spec fn is_allowed(
       honors_wishes(terms, outcomes[i], masses, today) and keeps_promise(terms, outcomes[i])
     }
     and shares_by_consent(requests, outcomes)
-    and shares_by_policy(masses, policy, outcomes)
-    and limits_families(masses, policy, requests, outcomes)
+    and shares_by_policy(masses, policy, today, outcomes)
+    and limits_families(masses, policy, today, requests, outcomes)
 }
 
 // A request is placed only at a real Mass that its donor accepts, which is still to come unless it
@@ -52,22 +52,34 @@ pub spec fn shares_by_consent(requests: [Terms], outcomes: [Outcome]) -> Bool {
   }
 }
 
-pub spec fn shares_by_policy(masses: [Mass], policy: Policy, outcomes: [Outcome]) -> Bool {
+// The policy has no say over a Mass that has been celebrated, but a reservation does.
+pub spec fn shares_by_policy(
+  masses: [Mass],
+  policy: Policy,
+  today: Date,
+  outcomes: [Outcome],
+) -> Bool {
   every mass in masses {
     outcomes.count(outcome => outcome == :placed(mass.slot)) <= policy.capacity(mass)
+      or (mass.slot.date <= today and mass.reserved_for is none)
   }
 }
 
+// A family that has a popular Mass after today is within its share for that period, counting the
+// Masses that have been celebrated.
 pub spec fn limits_families(
   masses: [Mass],
   policy: Policy,
+  today: Date,
   requests: [Terms],
   outcomes: [Outcome],
 ) -> Bool {
-  every family: Family {
-    every period: Int {
-      popular_count(family, period, masses, policy, requests, outcomes)
-        <= policy.family_limit.share_of(family)
+  every i, terms in requests {
+    if outcomes.get(i) is some(:placed(slot)) and slot.date > today {
+      period = policy.family_limit.per.number_of(slot.date)
+      not is_popular_in(period, outcomes.get(i), masses, policy)
+        or popular_count(terms.family, period, masses, policy, requests, outcomes)
+          <= policy.family_limit.share_of(terms.family)
     }
   }
 }
@@ -91,4 +103,25 @@ pub spec fn is_popular_in(period: Int, outcome: Outcome?, masses: [Mass], policy
   outcome is some(:placed(slot))
     and policy.family_limit.per.number_of(slot.date) == period
     and any mass in masses { mass.slot == slot and mass.is_popular }
+}
+
+// This request was promised a Mass that has been celebrated. It still asks for that Mass, which is
+// in the schedule and not reserved, and if anyone else was promised it, they all agreed to share.
+pub spec fn stands_under_any_policy(
+  request: Int,
+  masses: [Mass],
+  today: Date,
+  requests: [Terms],
+) -> Bool {
+  terms = requests.get(request) else return false
+  some(:mass(slot)) = terms.promise?.decision else return false
+  slot.date <= today
+    and terms.accepts(slot)
+    and any mass in masses { mass.slot == slot }
+    and every mass in masses { mass.slot != slot or mass.reserved_for is none }
+    and every i, other in requests {
+      if i != request and other.promise?.decision == :mass(slot) {
+        terms.may_share and other.may_share
+      }
+    }
 }
