@@ -1,20 +1,20 @@
 # Notes
 
 ## Open questions about the spec
-- Should a new policy apply to Masses that have been celebrated? Here it does, so lowering a limit
-  or ending sharing can stop the book over a past promise. Releasing that promise treats the request
-  as never met: its donor gets a waiting letter, or a second Mass if its days reach that far. The
-  alternative is to exempt past promises, or to give each policy a first date.
+None.
 
 ## Rules that must always hold
 1. My request is placed once, forwarded, or shown as waiting. It is never lost or doubled.
 2. My request is sent elsewhere only if I agreed.
-3. My intention shares a Mass only if every donor at that Mass agreed, and the policy allows it.
+3. My intention shares a Mass, past or future, only if every donor at it agreed.
 4. My Mass is on the date that I asked for, or as near as I said that it could be. An anniversary
    never moves to another date, and is placed before other requests.
-5. No family gets more than its share of the popular Masses.
+5. Every Mass after today keeps to the present policy on sharing and on the popular Masses, with a
+   family's celebrated Masses counted toward its share.
 6. The size of an offering never affects who gets which Mass.
 7. A Mass that has been promised to me stays mine.
+8. No change of policy makes the book refuse or forget a Mass that has been celebrated, which is a
+   promised Mass whose date is today or earlier.
 
 ## Other rules
 - After anniversaries, requests go by the date received, and then by their order in the list.
@@ -44,9 +44,18 @@
   shape of an apostrophe or a hyphen. So "Mc Donald" is "McDonald", but "Nunez" isn't "Núñez".
 - The schedule's places are compared in the same way. A promise keeps its place as it was spelled
   then, so respelling a place breaks the promises there.
+- A celebrated Mass counts toward a share if it's marked popular now, whatever it was on its day. A
+  family that is at or over its share gets no further popular Mass in that period.
 - If a change to the schedule, the policy or a request breaks a promise, the book is refused until
-  the change is undone or the promise is released. That includes past promises, so extend a
-  schedule by moving `through`, and leave `from` and the old rows alone.
+  the change is undone or the promise is released. The message names the first row that doesn't fit
+  beside the rows above it and the celebrated Masses.
+- A celebrated promise is broken only if its Mass is gone or reserved, its request no longer asks
+  for it, or a donor who shared it hasn't agreed to. So extend a schedule by moving `through`, and
+  leave `from` and the old rows alone.
+- Releasing a celebrated promise treats its Mass as not offered. It no longer counts toward a share,
+  and the request waits or is given another Mass.
+- A donor who agreed to share is told that the Mass may be shared if the policy allows that now, or
+  if it was celebrated as a shared Mass.
 - A request that is waiting gets a letter whatever `--since` says.
 - `--since` goes by whole days, so after two records in one day, the second list repeats the first.
 - Today's Masses aren't given out, and a request for one is told that the date has passed.

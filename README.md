@@ -23,6 +23,11 @@ decisions in the folder's promises.json, and later plans keep them. Until then, 
 DRAFT. `release` takes back one promise, as when a Mass is canceled. `--since` leaves out what was
 recorded before a date, and `--today` stands in for the machine's date.
 
+The pastor can change a policy at any time. A promised Mass counts as celebrated once its date is
+today or earlier, and then stands under any policy, though it still counts toward its family's share.
+If a promise for a later Mass doesn't fit the new policy, the book is refused, and the message names
+that promise.
+
 The exit code is 1 for a mistake in a file, 2 for a wrong command line or a file that can't be read
 or saved, and 3 if output was lost.
 
@@ -96,13 +101,14 @@ These are proved of every book that `book.plan` returns (src/rules.stet and src/
 - No Mass is in it twice, even under two spellings of its place. Which spellings are one place is
   only tested.
 - A request is forwarded only if its donor agreed.
-- A Mass is shared only if all of its donors agreed, and within the policy's days of the week and
-  number. A reserved Mass takes no request.
+- A Mass, past or future, is shared only if all of its donors agreed, and a reserved one takes no
+  request. A Mass after today is shared only within the policy's days of the week and number.
 - An anniversary or a fixed request is placed only on its date, and at its time if it names one. A
   flexible one is placed only within its days. A new placement is always after today, and for a date
   that the schedule reaches.
-- No family has more than its share, or its exception, of the popular Masses in a calendar month,
-  quarter or year. Which names are one family is only tested.
+- A family that has a popular Mass after today is within its share, or its exception, for that
+  calendar month, quarter or year, counting its celebrated Masses. Which names are one family is
+  only tested.
 - A promise that is passed in is kept.
 - Changing the offerings changes no outcome.
 
@@ -122,13 +128,23 @@ These are proved too, of requests that have no promise yet (src/fairness.stet):
   beyond the schedule, and the Masses that it could have are full, reserved or over its family's
   share. Otherwise it waits, and its reason is true, if today's Masses count as past.
 
-It's also proved that a parish gets a book unless it lists a Mass or an id twice, or no book could
-keep its promises. And when the planner looks for an open Mass, it finds the best by the order in
+It's also proved that when the planner looks for an open Mass, it finds the best by the order in
 NOTES.md: alone before shared, then the nearest date, and then the ties.
 
 A move to make room is proved to cost nobody a place. That ordinary requests are placed again only
 for an anniversary's sake, that moves are made only when needed, whom they move, and how much room
 they find are only tested, against a plain model and on examples.
+
+### When a book is refused
+
+These are proved of `book.plan`:
+
+- A parish gets a book unless it lists a Mass or an id twice, or no book could keep its promises
+  within the rules above.
+- Whatever the policy and the order of the rows, a refusal never names a celebrated promise whose
+  Mass is still in the schedule, unreserved, asked for, and either its own or shared by consent.
+
+That the promise which is named is a broken one, and the reason that is given, are only tested.
 
 ### From the files to the reports
 
@@ -141,7 +157,7 @@ they find are only tested, against a plain model and on examples.
 | Each request gets one letter, and `reports.forwarded` has each forwarded request once, unless `--since` rules it out | What a letter says, the printed forwarding list and the overview |
 
 The tests plan random parishes that cross months, quarters and years, follow an office through a
-season of arrivals, records and releases, and read the printed reports back. A year with 5,000
-requests is usually planned in a second or two. Making room is the slow part: with a dozen
+season of arrivals, records, releases and new policies, and read the printed reports back. A year
+with 5,000 requests is usually planned in a second or two. Making room is the slow part: with a dozen
 intentions to every Mass, and half of the donors free to move all year, it takes about half a
 minute.

@@ -2,8 +2,8 @@ import random { Rng }
 import ./calendar { Mass }
 import ./model { keeps_the_policy, promise_conflicts }
 import ./random_parishes { random_scenes, shifted }
-import ./request { Decision }
-import ./samples { asks, date, march, mass, oclock, parish_of, popular, slot }
+import ./request { Decision, Family }
+import ./samples { asks, date, march, mass, oclock, parish_of, popular, sharing, slot }
 
 fn outcomes(masses: [Mass], requests: [Terms], today: Date = date("2027-02-01")) -> List<Outcome> {
   plan(parish_of(masses, requests), today).outcomes
@@ -122,6 +122,75 @@ test "a promise that can't be kept is reported" {
     "1",
     :not_permitted,
   )
+}
+
+fn sharer(terms: Terms) -> Terms { Terms { ..terms, may_share: true } }
+
+// A request for the Mass at ten on this day, which it was promised.
+fn held(family: Str, day: Int) -> Terms { promised(asks(family, day), :mass(slot(day, 10))) }
+
+test "celebrated Masses stand under any share, and use up only their own family's for that period" {
+  in_april = Mass { ..popular(7), slot: Slot { ..slot(7), date: date("2027-04-04") } }
+  var parish = parish_of(
+    [popular(7), popular(14), popular(21), mass(22), popular(28), in_april],
+    [
+      held("Ng", 7),
+      held("Ng", 14),
+      asks("Ng", 28, :anniversary),
+      asks("Roy", 21),
+      asks("Ng", 22),
+      Terms { ..asks("Ng", 7), date: in_april.slot.date },
+    ],
+  )
+  parish.schedule.through = date("2027-04-30")
+  expect plan(parish, march(14)).outcomes == [
+    :placed(slot(7, 10)),
+    :placed(slot(14, 10)),
+    :waiting(:family_limit),
+    :placed(slot(21, 10)),
+    :placed(slot(22)),
+    :placed(in_april.slot),
+  ]
+
+  parish.policy.family_limit.exceptions[Family("Ng")] = 0
+  expect plan(parish, march(14)).outcomes[..2] == [:placed(slot(7, 10)), :placed(slot(14, 10))]
+}
+
+test "the promise that is over the share is the one still to come, in any order of the rows" {
+  at = each(0..=2)
+  var requests: List<Terms> = [held("Ng", 14), held("Ng", 7)]
+  requests.insert(at, held("Ng", 15))
+  expect outcomes(
+    [popular(7), popular(14), popular(15)],
+    requests,
+    march(14),
+  ) fails Problem.broken_promise("{at + 1}", :family_limit)
+}
+
+test "a shared Mass must fit the policy until its day" {
+  requests = [sharer(held("Ng", 7)), sharer(held("Roy", 7))]
+  expect outcomes([popular(7)], requests, march(6)) fails Problem.broken_promise("2", :no_room)
+  expect outcomes([popular(7)], requests, march(7)) == [:placed(slot(7, 10)), :placed(slot(7, 10))]
+}
+
+test "every other conflict is refused, celebrated or not, and the first row's is reported" {
+  today = march(each(6, 7, 14))
+  reserved = Mass { ..popular(7), reserved_for: "The parish" }
+  expect outcomes([reserved], [held("Ng", 7)], today) fails Problem.broken_promise("1", :no_room)
+  expect outcomes(
+    [popular(7)],
+    [Terms { ..held("Ng", 7), date: march(8) }],
+    today,
+  ) fails Problem.broken_promise("1", :not_wanted)
+
+  pair = each([sharer(held("Ng", 7)), held("Roy", 7)], [held("Ng", 7), sharer(held("Roy", 7))])
+  expect plan(parish_of([popular(7)], pair, sharing(2)), today) fails Problem.broken_promise(
+    "2",
+    :no_room,
+  )
+
+  gone = each([held("Ng", 7), held("Roy", 14)], [held("Roy", 14), held("Ng", 7)])
+  expect outcomes([], gone, today) fails Problem.broken_promise("1", :no_such_mass)
 }
 
 // Changes something other than the policy, which may break a promise.

@@ -34,6 +34,9 @@ pub data Slot { date: Date, time: TimeOfDay, place: Text = "" }
 // Two slots with the same key are one Mass, even if its place was typed in two ways.
 pub fn Slot.key(self) -> Slot { Slot { date: @date, time: @time, place: names.key(@place) } }
 
+// A Mass counts as celebrated from the start of its day.
+pub fn Slot.is_celebrated(self, today: Date) -> Bool { @date <= today }
+
 pub data Mass {
   slot: Slot,
   is_popular: Bool = false,    // It counts toward a family's share.

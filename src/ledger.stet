@@ -31,18 +31,21 @@ pub type Ledger {
         and is_due(entry.terms, @masses[mass].slot, @today, @through)
     }
   }
-  // No Mass has more intentions than the policy allows.
-  claim every at, mass in @masses { load(@entries, at) <= @policy.capacity(mass) }
+  // No Mass has more intentions than the policy allows, unless it's exempt.
+  claim every at, mass in @masses {
+    load(@entries, at) <= @policy.capacity(mass) or is_exempt(mass, @today)
+  }
   // A donor who didn't agree to share has the Mass alone.
   claim every i, entry in @entries {
     every j, other in @entries {
       if i != j and entry.mass is not none and entry.mass == other.mass { entry.terms.may_share }
     }
   }
-  // No family is over its share.
+  // A family is over its share only if all the Masses that count toward it have been celebrated.
   claim every share: Share {
     use_of(share, @entries, @masses, @policy.family_limit.per)
-      <= @policy.family_limit.share_of(share.family)
+        <= @policy.family_limit.share_of(share.family)
+      or is_all_celebrated(share, @entries, @masses, @policy.family_limit.per, @today)
   }
   // The two indexes agree with the entries.
   claim @requests_at.size == @masses.size
@@ -54,6 +57,11 @@ pub type Ledger {
 spec fn is_due(terms: Terms, slot: Slot, today: Date, through: Date) -> Bool {
   promise = terms.promise else return slot.date > today and terms.date <= through
   promise.decision == :mass(slot)
+}
+
+// The policy on sharing has no say over a Mass that has been celebrated, but a reservation does.
+fn is_exempt(mass: Mass, today: Date) -> Bool {
+  mass.slot.is_celebrated(today) and mass.reserved_for is none
 }
 
 pub spec fn Entry.is_at(self, mass: Int) -> Bool { @mass is some(at) and at == mass }
@@ -70,6 +78,18 @@ pub spec fn Entry.counts_toward(self, share: Share, masses: [Mass], per: Period)
 
 pub spec fn use_of(share: Share, entries: [Entry], masses: [Mass], per: Period) -> Int {
   entries.count(entry => entry.counts_toward(share, masses, per))
+}
+
+spec fn is_all_celebrated(
+  share: Share,
+  entries: [Entry],
+  masses: [Mass],
+  per: Period,
+  today: Date,
+) -> Bool {
+  every entry in entries {
+    if entry.counts_toward(share, masses, per) { entry.terms.is_celebrated(today) }
+  }
 }
 
 spec fn lists_exactly(requests: [Size], entries: [Entry], mass: Int) -> Bool {
@@ -99,7 +119,7 @@ pub spec fn Ledger.suits(self, terms: Terms, mass: Int) -> Bool {
 
 pub spec fn Ledger.could_hold(self, terms: Terms, mass: Int) -> Bool {
   0 <= mass < @masses.size
-    and load(@entries, mass) < @policy.capacity(@masses[mass])
+    and (load(@entries, mass) < @policy.capacity(@masses[mass]) or is_exempt(@masses[mass], @today))
     and every entry in @entries {
       if entry.is_at(mass) { terms.may_share and entry.terms.may_share }
     }
@@ -111,6 +131,8 @@ pub spec fn Ledger.has_share_left(self, terms: Terms, mass: Int) -> Bool {
   share = Share { family: terms.family, period: limit.per.number_of(wanted.slot.date) }
   not wanted.is_popular
     or use_of(share, @entries, @masses, limit.per) < limit.share_of(terms.family)
+    or (wanted.slot.is_celebrated(@today)
+      and is_all_celebrated(share, @entries, @masses, limit.per, @today))
 }
 
 pub spec fn Ledger.has_nothing_for(self, terms: Terms) -> Bool {
@@ -202,7 +224,10 @@ fn Ledger.has_room(self, request: Size, mass: Size) -> Bool {
   claim result == @could_hold(@entries[request].terms, mass)
 
   others = @requests_at[mass]
-  if others.size >= @policy.capacity(@masses[mass]) { return false }
+  if others.size >= @policy.capacity(@masses[mass]) and not is_exempt(@masses[mass], @today) {
+    return false
+  }
+
   others.is_empty()
     or (@entries[request].terms.may_share and others.all(other => @entries[other].terms.may_share))
 }
@@ -214,7 +239,22 @@ fn Ledger.is_within_share(self, request: Size, mass: Size) -> Bool {
 
   if not @masses[mass].is_popular { return true }
   share = @share_at(request, mass)
-  (@shares_used.get(share) else 0) < @policy.family_limit.share_of(share.family)
+  if (@shares_used.get(share) else 0) < @policy.family_limit.share_of(share.family) { return true }
+
+  // A celebrated Mass may go over the share, as long as that takes no later one over with it.
+  @masses[mass].slot.is_celebrated(@today) and not @has_mass_to_come(share)
+}
+
+fn Ledger.has_mass_to_come(self, share: Share) -> Bool {
+  claim result != is_all_celebrated(share, @entries, @masses, @policy.family_limit.per, @today)
+
+  for request, entry in @entries {
+    mass = entry.mass else continue
+    if entry.terms.is_celebrated(@today) or not @masses[mass].is_popular { continue }
+    if @share_at(request, mass) == share { return true }
+  }
+
+  false
 }
 
 // Why a request that has no Mass can't have this one, or none if it can.

@@ -55,6 +55,21 @@ test "a family's share covers only its own popular Masses in one period" {
   expect ledger.place(1, 2) is none and ledger.place(2, 3) is none and ledger.place(3, 1) is none
 }
 
+test "a celebrated Mass may go over a share, but can't take a Mass to come over with it" {
+  masses = [popular(7), popular(14), popular(21)]
+  requests = masses.map(held => Terms {
+    ..asks("Ng", held.slot.date.day),
+    promise: request.Promise { decision: :mass(held.slot), made: march(1) },
+  })
+
+  var ledger = Ledger(in_march(masses), strict(), march(14), requests)
+  expect ledger.place(0, 0) is none and ledger.place(1, 1) is none
+  expect ledger.place(2, 2) == :family_limit
+
+  ledger = Ledger(in_march(masses), strict(), march(14), requests)
+  expect ledger.place(2, 2) is none and ledger.place(0, 0) == :family_limit
+}
+
 test "handing over a Mass frees the giver's share, and a refusal changes nothing" {
   requests = [asks("Ng", 7), asks("Roy", 7), asks("Ng", 14), asks("Ng", 7)]
   var ledger = ledger_of([popular(7), popular(14)], strict(), requests)

@@ -127,10 +127,13 @@ spec fn outcome_so_far(entry: Entry, masses: [Mass]) -> Outcome {
 proof fn room_carries_over(inputs: Inputs, outcomes: [Outcome], ledger: Ledger, terms: Terms) {
   require describes(inputs, outcomes, ledger)
 
+  claim every at, mass in ledger.masses { inputs.suits(terms, mass) == ledger.suits(terms, at) }
+
   claim every at, mass in ledger.masses {
-    inputs.suits(terms, mass) == ledger.suits(terms, at)
-      and inputs.has_room(outcomes, terms, mass) == ledger.could_hold(terms, at)
-      and inputs.has_share_left(outcomes, terms, mass) == ledger.has_share_left(terms, at)
+    if mass.slot.date > ledger.today {
+      inputs.has_room(outcomes, terms, mass) == ledger.could_hold(terms, at)
+        and inputs.has_share_left(outcomes, terms, mass) == ledger.has_share_left(terms, at)
+    }
   }
 
   counts_carry_over(inputs, outcomes, ledger)

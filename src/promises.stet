@@ -5,7 +5,7 @@ import ./calendar { Slot }
 import ./ledger { Entry, Ledger, Share }
 import ./outcome { Outcome }
 import ./request { Terms }
-import ./rules { is_allowed, is_popular_in }
+import ./rules { is_allowed, is_popular_in, stands_under_any_policy }
 
 // Why a promise no longer fits the schedule, the policy or the request.
 pub table Conflict | words: Str {
@@ -38,9 +38,26 @@ pub spec fn has_only_promises(ledger: Ledger) -> Bool {
   every entry in ledger.entries { entry.mass is none or entry.terms.promise is not none }
 }
 
+spec fn has_only_celebrated(ledger: Ledger) -> Bool {
+  every entry in ledger.entries {
+    entry.mass is none or entry.terms.is_celebrated(ledger.today)
+  }
+}
+
+pub spec fn stands(request: Int, ledger: Ledger) -> Bool {
+  stands_under_any_policy(
+    request,
+    ledger.masses,
+    ledger.today,
+    ledger.entries.map(entry => entry.terms),
+  )
+}
+
 fn keep(edit ledger: Ledger, request: Size) -> Conflict? {
   require not ledger.is_placed(request)
   proved require has_only_promises(ledger)
+  proved require has_only_celebrated(ledger)
+    or not ledger.entries[request].terms.is_celebrated(ledger.today)
 
   claim ledger.has_inputs_of(old ledger) and has_only_promises(ledger)
   claim every i, entry in ledger.entries {
@@ -54,6 +71,8 @@ fn keep(edit ledger: Ledger, request: Size) -> Conflict? {
   claim every outcomes: List<Outcome> {
     if is_way(outcomes, old ledger) { result is none }
   }
+
+  claim if stands(request, old ledger) { result is none }
 
   terms = ledger.entries[request].terms
   promise = try terms.promise
@@ -75,7 +94,47 @@ fn keep(edit ledger: Ledger, request: Size) -> Conflict? {
   }
 }
 
-// Fails if a promise can't be kept, since only a person can take one back.
+// Keeps the promises whose Masses have been celebrated, or else the rest, up to one that is broken.
+fn keep_each(edit ledger: Ledger, are_celebrated: Bool) -> Broken? {
+  proved require has_only_celebrated(ledger)
+  proved require every entry in ledger.entries { not are_celebrated or entry.mass is none }
+
+  claim ledger.has_inputs_of(old ledger) and has_only_promises(ledger)
+  claim every i, entry in ledger.entries {
+    if entry.terms.is_celebrated(ledger.today) == are_celebrated {
+      result is not none or is_kept(entry)
+    } else {
+      entry == (old ledger).entries[i]
+    }
+  }
+
+  claim every outcomes: List<Outcome> {
+    if is_way(outcomes, old ledger) { result is none }
+  }
+
+  claim if result is some(broken) { not stands(broken.request, old ledger) }
+
+  for request in 0..ledger.entries.size {
+    invariant ledger.has_inputs_of(old ledger) and has_only_promises(ledger)
+    invariant ledger.entries.map(entry => entry.terms)
+      == (old ledger).entries.map(entry => entry.terms)
+    invariant every i, entry in ledger.entries {
+      if i < request and entry.terms.is_celebrated(ledger.today) == are_celebrated {
+        is_kept(entry)
+      } else {
+        entry == (old ledger).entries[i]
+      }
+    }
+
+    if ledger.entries[request].terms.is_celebrated(ledger.today) != are_celebrated { continue }
+    if keep(edit ledger, request) is some(conflict) { return Broken { request, conflict } }
+  }
+
+  none
+}
+
+// Fails with the first promise in the list that can't be kept, since only a person can take it
+// back.
 pub fn keep_all(edit ledger: Ledger) {
   proved require every entry in ledger.entries { entry.mass is none }
 
@@ -88,10 +147,12 @@ pub fn keep_all(edit ledger: Ledger) {
     if is_way(outcomes, old ledger) { succeeds }
   }
 
-  for request in 0..ledger.entries.size {
-    invariant ledger.entries.map(entry => entry.terms)
-      == (old ledger).entries.map(entry => entry.terms)
+  claim if fails Broken { request, .. } { not stands(request, old ledger) }
 
-    if keep(edit ledger, request) is some(conflict) { fail Broken { request, conflict } }
-  }
+  // The celebrated ones go first, so that it's always a later Mass that is over a family's share.
+  celebrated = keep_each(edit ledger, are_celebrated: true)
+  prove ledger.entries.map(entry => entry.terms) == (old ledger).entries.map(entry => entry.terms)
+  other = keep_each(edit ledger, are_celebrated: false)
+  if celebrated is some(broken) and broken.request <= (other else broken).request { fail broken }
+  if other is some(broken) { fail broken }
 }

@@ -14,6 +14,7 @@ proof fn promise_fits(
   require is_way(outcomes, ledger) and has_only_promises(ledger)
   require ledger.entries.get(request) == Entry { terms } and ledger.masses.get(mass)?.slot == slot
   require terms.promise?.decision == :mass(slot)
+  require slot.date > ledger.today or has_only_celebrated(ledger)
 
   claim terms.accepts(slot)
     and ledger.could_hold(terms, mass)
@@ -31,7 +32,7 @@ proof fn promise_fits(
     outcome => outcome == :placed(slot),
     request,
   )
-  if ledger.masses[mass].is_popular {
+  if ledger.masses[mass].is_popular and slot.date > ledger.today {
     spec per = ledger.policy.family_limit.per
     spec share = Share { family: terms.family, period: per.number_of(slot.date) }
     spec requests = ledger.entries.map(entry => entry.terms)

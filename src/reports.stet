@@ -32,14 +32,20 @@ pub spec fn due_a_letter(book: Book, since: Date?) -> [Int] {
   range_list(0, book.outcomes.size).filter(at => is_due(book, at, since))
 }
 
+// A later request may join a Mass that isn't shared yet, and a celebrated one may have been shared
+// under an earlier policy.
+fn may_be_shared(book: Book, slot: Slot) -> Bool {
+  book.parish.policy.capacity(Mass { slot }) > 1
+    or (slot.is_celebrated(book.today) and book.outcomes.count(each => each == :placed(slot)) > 1)
+}
+
 fn placement_lines(book: Book, terms: Terms, slot: Slot) -> List<Text> {
   var lines: List<Text> = ["The Mass will be on {long_slot(slot)}."]
   if is_moved(terms, slot) {
     lines.push("You asked for {wish(terms)}, and agreed that it could be moved.")
   }
 
-  // A later request may join this Mass, so the donor is told even if it isn't shared yet.
-  if terms.may_share and book.parish.policy.capacity(Mass { slot }) > 1 {
+  if terms.may_share and may_be_shared(book, slot) {
     lines.push("As you agreed, it may be offered for other intentions too.")
   }
 

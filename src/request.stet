@@ -37,6 +37,11 @@ pub data Request { id: Text, donor: Text, intention: Text, offering: Offering = 
 // Whether a request has neither of the things that put one first: a promise or an anniversary.
 pub fn Terms.is_ordinary(self) -> Bool { @promise is none and @timing is not :anniversary }
 
+// Whether a request was promised a Mass that has been celebrated.
+pub fn Terms.is_celebrated(self, today: Date) -> Bool {
+  @promise?.decision is some(:mass(slot)) and slot.is_celebrated(today)
+}
+
 pub fn Terms.days_from_wish(self, date: Date) -> Int { time.days_between(@date, date).abs() }
 
 pub fn Terms.is_preferred_time(self, at: TimeOfDay) -> Bool { @time is none or @time == at }

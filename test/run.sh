@@ -56,3 +56,13 @@ expect "requests to forward" "$forwarded" "$(run forwarding parish | grep -c '^R
 run bulletin parish --from 2027-01-01 --through 2027-12-31 > bulletin
 expect "intentions in the bulletin" "$placed" "$(grep -o 'Intention [0-9]*' bulletin | grep -c .)"
 expect "open Masses" 0 "$(grep -c '(open)' bulletin)"
+
+# Once the year is over, the strictest policy leaves all of it as it was.
+"$PROGRAM" plan parish --today 2027-12-31 > year
+"$PROGRAM" confirmations parish --today 2027-12-31 > letters
+sed -e '/"sharing"/d' -e 's/"popular_masses": 1, \(.*\),$/"popular_masses": 0, \1/' \
+  parish/parish.json > stricter
+mv stricter parish/parish.json
+"$PROGRAM" plan parish --today 2027-12-31 | diff - year
+"$PROGRAM" confirmations parish --today 2027-12-31 | diff - letters
+"$PROGRAM" bulletin parish --from 2027-01-01 --through 2027-12-31 --today 2027-12-31 | diff - bulletin
