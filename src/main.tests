@@ -252,6 +252,19 @@ test "a celebrated Mass is still shared only if every donor agreed" with scenari
   })
 }
 
+test "a bulletin that runs past the schedule says where that ends" with scenarios {
+  with_small_parish("", () => {
+    last_mass = "Wednesday, June 30, 2027\n   8:00 AM  (open)\n"
+    ending = "\nThe schedule ends on 2027-06-30, so later days aren't listed.\n"
+    expect output_of("bulletin p --from 2027-06-28 --through 2027-06-30", today: "2027-06-20")
+      == last_mass
+    expect output_of("bulletin p --from 2027-06-28 --through 2027-07-04", today: "2027-06-20")
+      == last_mass + ending
+    expect output_of("bulletin p --from 2027-07-05 --through 2027-07-11", today: "2027-06-20")
+      == "No Masses are scheduled from 2027-07-05 to 2027-07-11.\n" + ending
+  })
+}
+
 type Day = Int where 5 <= it <= 10
 type Wish = anniversary | fixed | flexible
 data Arrival { is_murphy: Bool, day: Day, wish: Wish, may_share: Bool, may_forward: Bool }
