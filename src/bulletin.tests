@@ -1,6 +1,6 @@
 import random
 import ./book { plan }
-import ./random_parishes { scenes_with_and_without_promises, shifted }
+import ./random_parishes { random_scenes, scenes_with_and_without_promises, shifted }
 import ./request { Terms }
 import ./samples { asks, march, mass, parish_of, sharing, slot }
 
@@ -71,6 +71,34 @@ test "the printed bulletin has each placed intention once, at its Mass" (seed: u
     printed = text(book, first, last)
     expect read_back(printed).sorted() == expected.sorted()
     expect not printed.contains("Donor")
+  }
+}
+
+test "wherever the schedule stops, the bulletin has all of its days or says so" (seed: u32) {
+  var rng = random.new(seed), scenes = random_scenes(seed)
+  for edit scene in scenes {
+    scene.parish.requests.clear()
+    scene.parish.schedule.through = shifted(scene.today, 400)
+    whole = scene.book()
+
+    end = shifted(scene.today, rng.below(8))
+    scene.parish.schedule.through = end
+    scene.parish.schedule.masses.retain(held => held.slot.date <= end)
+    first = shifted(scene.today, rng.below(8))
+    last = shifted(first, rng.below(4))
+    printed = text(scene.book(), first, last)
+    if last <= end {
+      expect printed == text(whole, first, last) and not printed.contains("schedule ends")
+      continue
+    }
+
+    known = if listings(whole, first, end).is_empty() {
+      "No Masses are scheduled from {first} to {last}.\n"
+    } else {
+      text(whole, first, end)
+    }
+
+    expect printed == "{known}\nThe schedule ends on {end}, so later days aren't listed.\n"
   }
 }
 
