@@ -60,3 +60,4 @@ None.
 - `--since` goes by whole days, so after two records in one day, the second list repeats the first.
 - Today's Masses aren't given out, and a request for one is told that the date has passed.
 - The bulletin names no donor and no offering. It leaves out days that the schedule doesn't cover.
+  If some are after the schedule's end, its last line says so, and gives that date.

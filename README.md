@@ -87,6 +87,8 @@ You can also build a `Parish` from the types in `calendar`, `policy` and `reques
 `bulletin.listings` and `reports.forwarded` return data for a website to lay out, and
 `reports.confirmation` writes one letter. Before you tell a donor anything, store
 `Book.promise_for`, and pass it back in that request's `terms.promise` from then on.
+The listings stop at `schedule.through`. `bulletin.text` says so if you ask for later days, and a
+layout of your own should too.
 
 ## What is proved, and what is tested
 
@@ -153,7 +155,7 @@ That the promise which is named is a broken one, and the reason that is given, a
 | Each row of requests.csv becomes one request, with its dates, anniversary, days to move and consents. Its offering has no part in what the planner sees | Splitting the file into rows and cells |
 | The policy's limit, exceptions and sharing reach the planner as they were parsed | Parsing parish.json, and turning its weekly pattern into Masses, popular and reserved ones included |
 | Each decision is recorded under its request's id, and reads back the same. A plan made with that record keeps it, recording again changes no promise, and a release takes back just one | That the commands read and save promises.json, and that `record` survives a crash or another run beside it |
-| `bulletin.listings` has each Mass of its dates once, with exactly the intentions that were placed there | The printed bulletin, its order, and that it names no donor or offering |
+| `bulletin.listings` has each Mass of its dates once, with exactly the intentions that were placed there | The printed bulletin, its order, its line about the schedule's end, and that it names no donor or offering |
 | Each request gets one letter, and `reports.forwarded` has each forwarded request once, unless `--since` rules it out | What a letter says, the printed forwarding list and the overview |
 
 The tests plan random parishes that cross months, quarters and years, follow an office through a

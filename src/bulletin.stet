@@ -61,9 +61,13 @@ pub fn text(book: Book, first: Date, last: Date) -> Text {
     days.push("{long_date(day[0].mass.slot.date)}\n{day.map(listing => listing.line()).join("")}")
   }
 
-  if days.is_empty() {
+  listed = if days.is_empty() {
     "No Masses are scheduled from {first} to {last}.\n"
   } else {
     days.join("\n")
   }
+
+  end = book.parish.schedule.through
+  if last <= end { return listed }
+  "{listed}\nThe schedule ends on {end}, so later days aren't listed.\n"
 }
