@@ -265,6 +265,35 @@ test "a bulletin that runs past the schedule says where that ends" with scenario
   })
 }
 
+test "a request whose last date is today isn't told that the date has passed" with scenarios {
+  rows = """
+    R1,2027-02-07,Nguyen,Lan Nguyen,Minh Nguyen,2027-02-07,,,,,yes,
+    R2,2027-02-07,Rossi,Gina Rossi,Paolo Rossi,2027-02-03,,,4,,,
+    R3,2027-02-07,Okafor,Ada Okafor,Ben Okafor,2027-02-03,,,3,,,
+
+    """
+  with_small_parish(rows, () => {
+    expect output_of("plan p", today: "2027-02-07") == """
+      Waiting: 3
+        R1: Minh Nguyen, from Lan Nguyen
+          Waiting for Sunday, February 7, 2027: a Mass can't be booked on the day itself
+        R2: Paolo Rossi, from Gina Rossi
+          Waiting for Wednesday, February 3, 2027: a Mass can't be booked on the day itself
+        R3: Ben Okafor, from Ada Okafor
+          Waiting for Wednesday, February 3, 2027: the date has passed
+
+      Forwarded: 0
+
+      Placed: 0
+
+      """
+    expect output_of("confirmations p", today: "2027-02-07")
+        .count("waiting list, because a Mass can't be booked on the day itself.\n")
+      == 2
+    expect output_of("plan p", today: "2027-02-08").count(": the date has passed\n") == 3
+  })
+}
+
 type Day = Int where 5 <= it <= 10
 type Wish = anniversary | fixed | flexible
 data Arrival { is_murphy: Bool, day: Day, wish: Wish, may_share: Bool, may_forward: Bool }
