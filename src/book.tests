@@ -34,6 +34,8 @@ test "a request that may yet be met, or may be mistyped, waits even if it could 
     asks("Ng", 31),
     asks("Roy", 31, :flexible(1)),
     Terms { ..asks("Roy", 31), date: date("9999-12-31") },
+    asks("Roy", 6),
+    asks("Roy", 5, :flexible(1)),
     asks("Roy", 7),
     asks("Roy", 6, :flexible(1)),
     Terms { ..asks("Roy", 31), time: oclock(9) },
@@ -45,6 +47,8 @@ test "a request that may yet be met, or may be mistyped, waits even if it could 
     :waiting(:beyond_schedule),
     :waiting(:date_passed),
     :waiting(:date_passed),
+    :waiting(:same_day),
+    :waiting(:same_day),
     :waiting(:no_mass),
     :waiting(:no_mass),
   ]

@@ -77,7 +77,8 @@ pub spec fn Inputs.has_grounds(self, outcomes: [Outcome], terms: Terms, outcome:
   if not @has_nothing_for(outcomes, terms) { return false }
 
   last_day = terms.date.day_number() + if terms.timing is :flexible(days) { days } else { 0 }
-  if last_day <= @today.day_number() { return outcome == :waiting(:date_passed) }
+  if last_day < @today.day_number() { return outcome == :waiting(:date_passed) }
+  if last_day == @today.day_number() { return outcome == :waiting(:same_day) }
   if last_day > @schedule.through.day_number() { return outcome == :waiting(:beyond_schedule) }
   if every mass in @schedule.masses { not @suits(terms, mass) } {
     return outcome == :waiting(:no_mass)

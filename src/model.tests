@@ -154,7 +154,8 @@ pub fn best_slot(book: Book, seats: [Seat], terms: Terms) -> Slot? {
 // What should become of a request that has no promise and no Mass.
 pub fn outcome_without_mass(book: Book, terms: Terms) -> Outcome {
   last_day = terms.date.day_number() + leeway(terms)
-  if last_day <= book.today.day_number() { return :waiting(:date_passed) }
+  if last_day < book.today.day_number() { return :waiting(:date_passed) }
+  if last_day == book.today.day_number() { return :waiting(:same_day) }
   if last_day > book.parish.schedule.through.day_number() { return :waiting(:beyond_schedule) }
   wanted = book.parish.schedule.masses.filter(mass => suits(book, terms, mass))
   if wanted.is_empty() { return :waiting(:no_mass) }

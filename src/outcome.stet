@@ -10,6 +10,7 @@ pub table Reason  | allows_forwarding: Bool | words: Str {
   family_limit    | true                    | "the family has had its share of the popular Masses"
   beyond_schedule | false                   | "the schedule doesn't reach all of its dates yet"
   date_passed     | false                   | "the date has passed"
+  same_day        | false                   | "a Mass can't be booked on the day itself"
   no_mass         | false                   | "there is no Mass at that date and time"
 }
 
