@@ -1,7 +1,9 @@
 # Notes
 
 ## Open questions about the spec
-None.
+- A request for today that could also move to later days, none of which has a Mass, is told "there
+  is no Mass at that date and time", even if today has one. Should it be told that a Mass can't be
+  booked on the day itself? Here that reason is given only when today is its last date.
 
 ## Rules that must always hold
 1. My request is placed once, forwarded, or shown as waiting. It is never lost or doubled.
@@ -58,6 +60,7 @@ None.
   if it was celebrated as a shared Mass.
 - A request that is waiting gets a letter whatever `--since` says.
 - `--since` goes by whole days, so after two records in one day, the second list repeats the first.
-- Today's Masses aren't given out, and a request for one is told that the date has passed.
+- Today's Masses aren't given out. A request whose last date is today waits, isn't forwarded, and is
+  told that a Mass can't be booked on the day itself. From the next day, its date has passed.
 - The bulletin names no donor and no offering. It leaves out days that the schedule doesn't cover.
   If some are after the schedule's end, its last line says so, and gives that date.

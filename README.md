@@ -126,9 +126,11 @@ These are proved too, of requests that have no promise yet (src/fairness.stet):
   request goes without only if there is some seating of the promises and those ahead of it that
   leaves it no Mass, and those all keep a place. That seating needn't be the book's, and another may
   have had room, since NOTES.md's rules on making room allow only some moves.
-- A request with no Mass is forwarded exactly when its donor agreed, its dates are neither past nor
-  beyond the schedule, and the Masses that it could have are full, reserved or over its family's
-  share. Otherwise it waits, and its reason is true, if today's Masses count as past.
+- A request with no Mass is forwarded exactly when its donor agreed, its last date is after today and
+  within the schedule, and the Masses that it could have are full, reserved or over its family's
+  share. Otherwise it waits. It's told that the date has passed exactly when its last date is before
+  today, and that a Mass can't be booked on the day itself exactly when that date is today. Any other
+  reason is true of the days after today.
 
 It's also proved that when the planner looks for an open Mass, it finds the best by the order in
 NOTES.md: alone before shared, then the nearest date, and then the ties.

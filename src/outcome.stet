@@ -32,6 +32,7 @@ fn reason_for(ledger: Ledger, request: Size) -> Reason {
   }
 
   terms = ledger.entries[request].terms
+  if terms.ends_on(ledger.today) { return :same_day }
   if not terms.reaches_past(ledger.today) { return :date_passed }
   if terms.reaches_past(ledger.through) { return :beyond_schedule }
   if is_over_limit { :family_limit } else if has_full_mass { :full } else { :no_mass }
@@ -72,6 +73,7 @@ pub spec fn explains(outcome: Outcome, ledger: Ledger, terms: Terms) -> Bool {
 }
 
 pub spec fn ground(ledger: Ledger, terms: Terms) -> Reason {
+  if terms.ends_on(ledger.today) { return :same_day }
   if not terms.reaches_past(ledger.today) { return :date_passed }
   if terms.reaches_past(ledger.through) { return :beyond_schedule }
   if any mass in 0..ledger.masses.size {

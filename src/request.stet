@@ -59,8 +59,14 @@ pub fn Terms.accepts(self, slot: Slot) -> Bool {
   }
 }
 
+fn Terms.days_to_move(self) -> Int {
+  if @timing is :flexible(days) { days } else { 0 }
+}
+
 // Whether some date that the donor would accept is later than this one.
 pub fn Terms.reaches_past(self, date: Date) -> Bool {
-  days = if @timing is :flexible(days) { days } else { 0 }
-  time.days_between(@date, date) < days
+  time.days_between(@date, date) < @days_to_move()
 }
+
+// Whether this is the last date that the donor would accept.
+pub fn Terms.ends_on(self, date: Date) -> Bool { time.days_between(@date, date) == @days_to_move() }
