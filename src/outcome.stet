@@ -17,6 +17,8 @@ pub table Reason  | allows_forwarding: Bool | words: Str {
 pub type Outcome = placed(Slot) | forwarded | waiting(Reason)
 
 fn reason_for(ledger: Ledger, request: Size) -> Reason {
+  require request < ledger.entries.size
+
   spec asked = ledger.entries[request].terms
   claim if asked.promise is none {
     ledger.has_nothing_for(asked) and result == ground(ledger, asked)
@@ -24,6 +26,14 @@ fn reason_for(ledger: Ledger, request: Size) -> Reason {
 
   var is_over_limit = false, has_full_mass = false
   for mass in 0..ledger.masses.size {
+    // The prover can find this by itself, but only by a long search.
+    invariant if asked.promise is none {
+      is_over_limit
+          == (any at in 0..mass { ledger.suits(asked, at) and ledger.could_hold(asked, at) })
+        and (is_over_limit or has_full_mass) == (any at in 0..mass { ledger.suits(asked, at) })
+        and every at in 0..mass { not ledger.is_open(asked, at) }
+    }
+
     match ledger.refusal(request, mass) else panic("a request was passed over for an open Mass") {
       :family_limit => is_over_limit = true
       :no_room => has_full_mass = true

@@ -115,7 +115,6 @@ fn keep_each(edit ledger: Ledger, are_celebrated: Bool) -> Broken? {
   claim if result is some(broken) { not stands(broken.request, old ledger) }
 
   for request in 0..ledger.entries.size {
-    invariant ledger.has_inputs_of(old ledger) and has_only_promises(ledger)
     invariant ledger.entries.map(entry => entry.terms)
       == (old ledger).entries.map(entry => entry.terms)
     invariant every i, entry in ledger.entries {
@@ -151,7 +150,6 @@ pub fn keep_all(edit ledger: Ledger) {
 
   // The celebrated ones go first, so that it's always a later Mass that is over a family's share.
   celebrated = keep_each(edit ledger, are_celebrated: true)
-  prove ledger.entries.map(entry => entry.terms) == (old ledger).entries.map(entry => entry.terms)
   other = keep_each(edit ledger, are_celebrated: false)
   if celebrated is some(broken) and broken.request <= (other else broken).request { fail broken }
   if other is some(broken) { fail broken }

@@ -21,6 +21,8 @@ proof fn promise_fits(
     and ledger.has_share_left(terms, mass)
 
   prove outcomes[request] == :placed(slot)
+
+  // The ledger has placed only promises, and the outcomes keep each of them.
   prove every i, entry in ledger.entries {
     if entry.mass is some(at) { outcomes[i] == :placed(ledger.masses[at].slot) }
   }
