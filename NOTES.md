@@ -39,7 +39,8 @@
   the end of the schedule.
 - A request for a date beyond the schedule isn't moved to an earlier Mass. It waits for that date.
 - An anniversary counts toward its family's share, and is refused a popular Mass once that is used
-  up. One that is beyond the schedule holds no share, so an ordinary request may be promised it first.
+  up. One that is beyond the schedule holds no share, so an ordinary request may be promised it
+  first.
 - Each intention at a popular Mass counts toward its family's share, even if the Mass is shared.
   Periods follow the civil calendar, and a vigil Mass belongs to its own date.
 - Family names are one family if they differ only in case, spacing, invisible characters or the
@@ -49,8 +50,9 @@
 - A celebrated Mass counts toward a share if it's marked popular now, whatever it was on its day. A
   family that is at or over its share gets no further popular Mass in that period.
 - If a change to the schedule, the policy or a request breaks a promise, the book is refused until
-  the change is undone or the promise is released. The message names the first row that doesn't fit
-  beside the rows above it and the celebrated Masses.
+  the change is undone or the promise is released. Of several broken promises, the message names the
+  first in the list. Where two clash, the broken one is the one still to come, or else the one in
+  the later row.
 - A celebrated promise is broken only if its Mass is gone or reserved, its request no longer asks
   for it, or a donor who shared it hasn't agreed to. So extend a schedule by moving `through`, and
   leave `from` and the old rows alone.

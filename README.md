@@ -24,9 +24,9 @@ DRAFT. `release` takes back one promise, as when a Mass is canceled. `--since` l
 recorded before a date, and `--today` stands in for the machine's date.
 
 The pastor can change a policy at any time. A promised Mass counts as celebrated once its date is
-today or earlier, and then stands under any policy, though it still counts toward its family's share.
-If a promise for a later Mass doesn't fit the new policy, the book is refused, and the message names
-that promise.
+today or earlier, and then stands under any policy, though it still counts toward its family's
+share. If a promise for a later Mass doesn't fit the new policy, the book is refused, and the
+message names that promise.
 
 The exit code is 1 for a mistake in a file, 2 for a wrong command line or a file that can't be read
 or saved, and 3 if output was lost.
@@ -126,11 +126,11 @@ These are proved too, of requests that have no promise yet (src/fairness.stet):
   request goes without only if there is some seating of the promises and those ahead of it that
   leaves it no Mass, and those all keep a place. That seating needn't be the book's, and another may
   have had room, since NOTES.md's rules on making room allow only some moves.
-- A request with no Mass is forwarded exactly when its donor agreed, its last date is after today and
-  within the schedule, and the Masses that it could have are full, reserved or over its family's
+- A request with no Mass is forwarded exactly when its donor agreed, its last date is after today
+  and within the schedule, and the Masses that it could have are full, reserved or over its family's
   share. Otherwise it waits. It's told that the date has passed exactly when its last date is before
-  today, and that a Mass can't be booked on the day itself exactly when that date is today. Any other
-  reason is true of the days after today.
+  today, and that a Mass can't be booked on the day itself exactly when that date is today. Any
+  other reason is true of the days after today.
 
 It's also proved that when the planner looks for an open Mass, it finds the best by the order in
 NOTES.md: alone before shared, then the nearest date, and then the ties.
@@ -162,6 +162,6 @@ That the promise which is named is a broken one, and the reason that is given, a
 
 The tests plan random parishes that cross months, quarters and years, follow an office through a
 season of arrivals, records, releases and new policies, and read the printed reports back. A year
-with 5,000 requests is usually planned in a second or two. Making room is the slow part: with a dozen
-intentions to every Mass, and half of the donors free to move all year, it takes about half a
+with 5,000 requests is usually planned in a second or two. Making room is the slow part: with a
+dozen intentions to every Mass, and half of the donors free to move all year, it takes about half a
 minute.
