@@ -1,9 +1,9 @@
 # Notes
 
 ## Open questions about the spec
-- A request for today that could also move to later days, none of which has a Mass, is told "there
-  is no Mass at that date and time", even if today has one. Should it be told that a Mass can't be
-  booked on the day itself? Here that reason is given only when today is its last date.
+- When a series grows or shrinks, its offering is divided again, even for a Mass that was already
+  sent elsewhere with its old part. Should that part stay as it was sent? Here it doesn't, since the
+  parts have to be equal, so the office has to settle the difference.
 
 ## Rules that must always hold
 1. My request is placed once, forwarded, or shown as waiting. It is never lost or doubled.
@@ -17,6 +17,10 @@
 7. A Mass that has been promised to me stays mine.
 8. No change of policy makes the book refuse or forget a Mass that has been celebrated, which is a
    promised Mass whose date is today or earlier.
+9. Every Mass of my series is placed once, forwarded with my permission or shown as waiting, and no
+   two are placed on the same day.
+10. The parts of my offering add up to exactly what I gave, and never affect who gets which Mass.
+11. Lengthening a series takes away nobody's promised Mass.
 
 ## Other rules
 - After anniversaries, requests go by the date received, and then by their order in the list.
@@ -60,9 +64,22 @@
   and the request waits or is given another Mass.
 - A donor who agreed to share is told that the Mass may be shared if the policy allows that now, or
   if it was celebrated as a shared Mass.
-- A request that is waiting gets a letter whatever `--since` says.
+- A request that is waiting gets a letter whatever `--since` says, unless it's a Later Mass. A
+  series' letter lists the Masses that are waiting or were decided since then, and isn't written if
+  those are all Later ones.
 - `--since` goes by whole days, so after two records in one day, the second list repeats the first.
 - Today's Masses aren't given out. A request whose last date is today waits, isn't forwarded, and is
   told that a Mass can't be booked on the day itself. From the next day, its date has passed.
+- A request whose dates after today have no Mass is told that "its remaining dates have no Mass" if
+  it accepts one of the schedule's Masses today or earlier, even a full or reserved one. It waits.
 - The bulletin names no donor and no offering. It leaves out days that the schedule doesn't cover.
   If some are after the schedule's end, its last line says so, and gives that date.
+- Each Mass of a series is a request of its own under all of these rules. They take their turns in
+  order, at the row's place in the list.
+- A series' dates are all counted from the first, and a month that lacks the day uses its last. Only
+  a weekly series asks for its time after the first Mass.
+- A series is refused if it would run past the year 9999, where the calendar ends.
+- A Mass's name, such as R1/2, is its id. So `release R1` takes back only the first Mass, a name
+  that is another row's id is refused, and so is shortening a series past a promise.
+- A Later Mass is one after the first that waits because the schedule doesn't reach all its dates.
+- A series' offering is divided equally in cents, and the earliest Masses get one odd cent each.
