@@ -54,6 +54,13 @@ test "a request that may yet be met, or may be mistyped, waits even if it could 
   ]
 }
 
+test "a request that accepts only Masses of today or earlier is told that none remains" {
+  missed = each(mass(5), mass(7), Mass { ..mass(7), reserved_for: "The parish" })
+  requests = [asks("Ng", 7, :flexible(2)), asks("Roy", 9, :flexible(1))]
+  expect outcomes([missed, mass(11)], requests.map(or_elsewhere), march(7))
+    == [:waiting(:no_mass_left), :waiting(:no_mass)]
+}
+
 test "a request for a date beyond the schedule waits for it, and isn't moved to an earlier Mass" {
   in_april = Terms { ..asks("Ng", 31, :flexible(7)), date: date("2027-04-01") }
   expect outcomes([mass(31)], [in_april]) == [:waiting(:beyond_schedule)]

@@ -80,8 +80,12 @@ pub spec fn Inputs.has_grounds(self, outcomes: [Outcome], terms: Terms, outcome:
   if last_day < @today.day_number() { return outcome == :waiting(:date_passed) }
   if last_day == @today.day_number() { return outcome == :waiting(:same_day) }
   if last_day > @schedule.through.day_number() { return outcome == :waiting(:beyond_schedule) }
-  if every mass in @schedule.masses { not @suits(terms, mass) } {
+  if every mass in @schedule.masses { not terms.accepts(mass.slot) } {
     return outcome == :waiting(:no_mass)
+  }
+
+  if every mass in @schedule.masses { not @suits(terms, mass) } {
+    return outcome == :waiting(:no_mass_left)
   }
 
   if terms.may_forward { return outcome is :forwarded }

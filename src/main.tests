@@ -294,6 +294,28 @@ test "a request whose last date is today isn't told that the date has passed" wi
   })
 }
 
+test "a request isn't told that there is no Mass at its date when today has one" with scenarios {
+  rows = """
+    R1,2027-02-07,Nguyen,Lan Nguyen,Minh Nguyen,2027-02-07,,,1,,yes,
+    R2,2027-02-07,Rossi,Gina Rossi,Paolo Rossi,2027-02-08,,,,,,
+
+    """
+  with_small_parish(rows, () => {
+    expect output_of("plan p", today: "2027-02-07") == """
+      Waiting: 2
+        R1: Minh Nguyen, from Lan Nguyen
+          Waiting for Sunday, February 7, 2027: its remaining dates have no Mass
+        R2: Paolo Rossi, from Gina Rossi
+          Waiting for Monday, February 8, 2027: there is no Mass at that date and time
+
+      Forwarded: 0
+
+      Placed: 0
+
+      """
+  })
+}
+
 type Day = Int where 5 <= it <= 10
 type Wish = anniversary | fixed | flexible
 data Arrival { is_murphy: Bool, day: Day, wish: Wish, may_share: Bool, may_forward: Bool }

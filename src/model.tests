@@ -158,7 +158,12 @@ pub fn outcome_without_mass(book: Book, terms: Terms) -> Outcome {
   if last_day == book.today.day_number() { return :waiting(:same_day) }
   if last_day > book.parish.schedule.through.day_number() { return :waiting(:beyond_schedule) }
   wanted = book.parish.schedule.masses.filter(mass => suits(book, terms, mass))
-  if wanted.is_empty() { return :waiting(:no_mass) }
+  if wanted.is_empty() {
+    had_one =
+      book.parish.schedule.masses.any(mass => wants(terms, mass) and mass.slot.date <= book.today)
+    return :waiting(if had_one { :no_mass_left } else { :no_mass })
+  }
+
   if terms.may_forward { return :forwarded }
   seats = seats_of(book)
   :waiting(

@@ -12,6 +12,7 @@ pub table Reason  | allows_forwarding: Bool | words: Str {
   date_passed     | false                   | "the date has passed"
   same_day        | false                   | "a Mass can't be booked on the day itself"
   no_mass         | false                   | "there is no Mass at that date and time"
+  no_mass_left    | false                   | "its remaining dates have no Mass"
 }
 
 pub type Outcome = placed(Slot) | forwarded | waiting(Reason)
@@ -24,20 +25,22 @@ fn reason_for(ledger: Ledger, request: Size) -> Reason {
     ledger.has_nothing_for(asked) and result == ground(ledger, asked)
   }
 
-  var is_over_limit = false, has_full_mass = false
+  var is_over_limit = false, has_full_mass = false, has_past_mass = false
   for mass in 0..ledger.masses.size {
     // The prover can find this by itself, but only by a long search.
     invariant if asked.promise is none {
       is_over_limit
           == (any at in 0..mass { ledger.suits(asked, at) and ledger.could_hold(asked, at) })
         and (is_over_limit or has_full_mass) == (any at in 0..mass { ledger.suits(asked, at) })
+        and has_past_mass == (any at in 0..mass { has_missed(ledger, asked, at) })
         and every at in 0..mass { not ledger.is_open(asked, at) }
     }
 
     match ledger.refusal(request, mass) else panic("a request was passed over for an open Mass") {
       :family_limit => is_over_limit = true
       :no_room => has_full_mass = true
-      :not_wanted | :past | :too_soon | :promised_elsewhere => {}
+      :past => has_past_mass = true
+      :not_wanted | :too_soon | :promised_elsewhere => {}
     }
   }
 
@@ -45,7 +48,8 @@ fn reason_for(ledger: Ledger, request: Size) -> Reason {
   if terms.ends_on(ledger.today) { return :same_day }
   if not terms.reaches_past(ledger.today) { return :date_passed }
   if terms.reaches_past(ledger.through) { return :beyond_schedule }
-  if is_over_limit { :family_limit } else if has_full_mass { :full } else { :no_mass }
+  if is_over_limit { return :family_limit }
+  if has_full_mass { :full } else if has_past_mass { :no_mass_left } else { :no_mass }
 }
 
 // Reads a request's outcome from a finished ledger.
@@ -92,5 +96,12 @@ pub spec fn ground(ledger: Ledger, terms: Terms) -> Reason {
     return :family_limit
   }
 
-  if any mass in 0..ledger.masses.size { ledger.suits(terms, mass) } { :full } else { :no_mass }
+  if any mass in 0..ledger.masses.size { ledger.suits(terms, mass) } { return :full }
+  if any mass in 0..ledger.masses.size { has_missed(ledger, terms, mass) } { return :no_mass_left }
+  :no_mass
+}
+
+// The donor accepts this Mass, but it's today or earlier.
+pub spec fn has_missed(ledger: Ledger, terms: Terms, mass: Int) -> Bool {
+  ledger.masses.get(mass)?.slot is some(slot) and terms.accepts(slot) and slot.date <= ledger.today
 }
