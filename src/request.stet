@@ -32,7 +32,20 @@ pub data Terms {
 
 pub type Offering = Decimal(2) where it >= 0
 
-pub data Request { id: Text, donor: Text, intention: Text, offering: Offering = 0, terms: Terms }
+pub type MassCount = Int where 2 <= it <= 120
+
+// Which Mass of a series a request is, counting from 1. The id and the offering are the series'.
+pub data InSeries { id: Text, number: Int, masses: MassCount, offering: Offering }
+
+// A request for one Mass. series.stet makes those of a series.
+pub data Request {
+  id: Text,
+  donor: Text,
+  intention: Text,
+  offering: Offering = 0,
+  terms: Terms,
+  in_series: InSeries? = none,
+}
 
 // Whether a request has neither of the things that put one first: a promise or an anniversary.
 pub fn Terms.is_ordinary(self) -> Bool { @promise is none and @timing is not :anniversary }
@@ -59,7 +72,7 @@ pub fn Terms.accepts(self, slot: Slot) -> Bool {
   }
 }
 
-fn Terms.days_to_move(self) -> Int {
+pub fn Terms.days_to_move(self) -> Int {
   if @timing is :flexible(days) { days } else { 0 }
 }
 
