@@ -316,6 +316,98 @@ test "a request isn't told that there is no Mass at its date when today has one"
   })
 }
 
+// A parish with a Mass each weekday and a popular one on Sundays, from 2027 to the end of this
+// year.
+fn write_schedule_through(year: Int) {
+  write_file(
+    "p/parish.json",
+    `{"schedule": {"from": "2027-01-01", "through": "`
+      + "{year}"
+      + `-12-31", "weekly": [`
+      + `{"days": ["monday", "tuesday", "wednesday", "thursday", "friday"], "time": "08:00"},`
+      + `{"days": ["sunday"], "time": "10:00", "popular": true}]},`
+      + `"policy": {"family_limit": {"popular_masses": 2, "per": "year"}}}`,
+  )
+}
+
+fn write_series(rows: Str) {
+  write_file("p/requests.csv", "{requests.lines()[0]},repeats,masses\n{rows}")
+}
+
+fn with_series(rows: Str, scene: fn()) {
+  with_example(() => {
+    write_schedule_through(2027)
+    write_series(rows)
+    scene()
+  })
+}
+
+const three_series = """
+  R1,2027-01-06,Murphy,Kate Murphy,John Murphy,2027-03-07,10:00,yes,,,,30,yearly,3
+  R2,2027-01-04,Rossi,Gina Rossi,Paolo Rossi,2027-01-31,10:00,,,,,,monthly,4
+  R3,2027-01-05,Okafor,Ada Okafor,Ben Okafor,2027-02-21,10:00,,,,yes,50.03,weekly,5
+
+  """
+
+test "each Mass of a series is decided by itself, and forwarded with its own part" with scenarios {
+  with_series(three_series, () => {
+    expect output_of("record p") == "Recorded 10 new decisions.\n"
+    expect output_of("forwarding p", today: "2027-01-08") == """
+      3 requests to send elsewhere
+
+      R3/2: Ben Okafor, from Ada Okafor
+        Asked for Sunday, February 28, 2027 at 10:00 AM
+        Decided on 2027-01-07
+        Offering: 10.01
+        The donor hasn't agreed to a shared Mass.
+
+      R3/3: Ben Okafor, from Ada Okafor
+        Asked for Sunday, March 7, 2027 at 10:00 AM
+        Decided on 2027-01-07
+        Offering: 10.01
+        The donor hasn't agreed to a shared Mass.
+
+      R3/5: Ben Okafor, from Ada Okafor
+        Asked for Sunday, March 21, 2027 at 10:00 AM
+        Decided on 2027-01-07
+        Offering: 10.00
+        The donor hasn't agreed to a shared Mass.
+
+      """
+  })
+}
+
+test "a series can grow, but can't be shortened past a promise until it's released" with scenarios {
+  with_series(three_series.replace("monthly,4", ","), () => {
+    expect output_of("record p") == "Recorded 7 new decisions.\n"
+    write_series(three_series.replace("monthly,4", "monthly,3"))
+    expect output_of("record p") == "Recorded 1 new decision.\n"
+    write_series(three_series)
+    expect output_of("record p") == "Recorded 1 new decision.\n"
+
+    // R2 was received first, but R3/2 was promised February 28 before R2 became a series.
+    expect output_of("plan p")
+      .contains("Waiting for Sunday, February 28, 2027: no Mass that was asked for has room")
+
+    write_series(three_series.replace("monthly,4", "monthly,3"))
+    expect run_command("plan p --today 2027-12-01") == refusal(
+      "request R2/4 has a promise, but isn't in requests.csv. "
+        + "Undo the change, or take the promise back with `intentions release`"
+    )
+    expect output_of("release p R2/4") == "Released the promise to request R2/4.\n"
+    expect output_of("record p") == "Recorded 0 new decisions.\n"
+  })
+}
+
+test "a series is refused if it may move too far, or has another row's id" with scenarios {
+  with_series("R1,2027-01-04,Rossi,Gina Rossi,Paolo Rossi,2027-02-07,,,4,yes,,,weekly,3\n", () => {
+    expect run_command("plan p")
+      == refusal("requests.csv: request R1 is weekly, so may_move_days can't be above 3")
+    write_series(three_series.replace("R1,", "R2/4,"))
+    expect run_command("plan p") == refusal("two requests have the id R2/4")
+  })
+}
+
 type Day = Int where 5 <= it <= 10
 type Wish = anniversary | fixed | flexible
 data Arrival { is_murphy: Bool, day: Day, wish: Wish, may_share: Bool, may_forward: Bool }

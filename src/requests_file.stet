@@ -1,7 +1,8 @@
 // Reads requests.csv, which has a row for each request, as a web form or a spreadsheet writes it.
 import csv
 import time { Date, TimeOfDay }
-import ./request { Family, Offering, Request, Terms, Timing }
+import ./request { Family, MassCount, Offering, Request, Terms, Timing }
+import ./series { Repeats, Series }
 import ./wording { Filled }
 
 // A spreadsheet saves 08:00 as 8:00, which TimeOfDay doesn't read.
@@ -33,6 +34,8 @@ data Row {
   may_share: Bool?,
   may_forward: Bool?,
   offering: Offering?,
+  repeats: Text?,
+  masses: Text?,
 }
 
 Row is csv.Csv
@@ -45,19 +48,31 @@ pub MovableAnniversary is Shown {
   }
 }
 
+pub table SeriesMistake | words: Str {
+  no_masses             | "has repeats, but no masses"
+  no_repeats            | "has masses, but no repeats"
+  bad_repeats           | "must have weekly, monthly or yearly for repeats"
+  bad_masses            | "must have a whole number from 2 to 120 for masses"
+}
+
+pub data BadSeries { id: Text, mistake: SeriesMistake }
+
+pub BadSeries is Shown {
+  fn text(self) -> Text { "request {@id} {@mistake.words}" }
+}
+
 pub fn read(text: Str) -> List<Request> {
-  // Each row gives one request, and they keep their order.
+  // Each row gives its own requests, and they keep their order.
   claim if succeeds and rows_of(text) returns rows {
-    result.size == rows.size and every at, row in rows {
-      row.is_read_as(result[at]) and result[at].terms.family == Family(row.family)
-    }
+    result == rows.flat_map(row => row.to_requests())
   }
 
-  rows_of(text).map(row => row.to_request())
+  rows_of(text).flat_map(row => row.to_requests())
 }
 
 fn rows_of(text: Str) -> List<Row> {
-  csv.decode<Row>(text, ',', csv.RecordOptions { trim_cells: true })
+  options = csv.RecordOptions { allow_missing: ["repeats", "masses"], trim_cells: true }
+  csv.decode<Row>(text, ',', options)
 }
 
 // Each cell reaches its own field, and an empty one agrees to nothing.
@@ -74,6 +89,7 @@ spec fn Row.is_read_as(self, request: Request) -> Bool {
     and terms.may_share == (@may_share is some(true))
     and terms.may_forward == (@may_forward is some(true))
     and terms.promise is none
+    and request.in_series is none
     and match terms.timing {
       :anniversary => @anniversary is some(true) and days == 0
       :fixed => @anniversary is not some(true) and days == 0
@@ -109,6 +125,23 @@ fn Row.to_request(self) -> Request {
   }
 
   Request { id: @id, donor: @donor, intention: @intention, offering: @offering else 0, terms }
+}
+
+fn Row.series(self) -> Series? {
+  if @repeats is none and @masses is none { return none }
+  word = @repeats else fail BadSeries { id: @id, mistake: :no_repeats }
+  count = @masses else fail BadSeries { id: @id, mistake: :no_masses }
+  Series {
+    repeats: Repeats.from_name(word) else fail BadSeries { id: @id, mistake: :bad_repeats },
+    masses: mass_count(count) else fail BadSeries { id: @id, mistake: :bad_masses },
+  }
+}
+
+fn mass_count(text: Str) -> MassCount? { MassCount.of(try text.to_int()) }
+
+fn Row.to_requests(self) -> List<Request> {
+  asked = @to_request()
+  if @series() is some(wanted) { wanted.requests_for(asked) } else { [asked] }
 }
 
 // The planner sees only the terms, and a row's offering has no part in them.

@@ -60,3 +60,41 @@ test "requests read back as they were written, whatever is offered" (seed: u32, 
     expect read(text) == requests
   }
 }
+
+// The cells from `may_move_days` on, of a row that has the two columns for a series.
+fn read_series(cells: Str) -> List<Request> {
+  read("{header},repeats,masses\nR1,2027-01-01,Ng,Ann,Tom,2027-03-07,10:00,,{cells}\n")
+}
+
+test "a row with both columns is a series, and one with neither is a single request" {
+  single = read_row("R1,2027-01-01,Ng,Ann,Tom,2027-03-07,10:00,,3,yes,,30")
+  expect read_series("3,yes,,30, , ") == [single]
+
+  (word, repeats) =
+    each(("weekly", Repeats.weekly), ("monthly", Repeats.monthly), ("yearly", Repeats.yearly))
+  masses: MassCount = each(2, 120)
+  expect read_series("3,yes,,30, {word}, {masses}")
+    == Series { repeats, masses }.requests_for(single)
+}
+
+test "a mistake in a series is refused with its row and column" {
+  (cells, message) = each(
+    (",,,,weekly,", "has repeats, but no masses"),
+    (",,,,,3", "has masses, but no repeats"),
+    (",,,,daily,3", "must have weekly, monthly or yearly for repeats"),
+    (
+      ",,,,weekly,{each("1", "121", "0", "-2", "2.5", "three")}",
+      "must have a whole number from 2 to 120 for masses",
+    ),
+    ("4,,,,weekly,3", "is weekly, so may_move_days can't be above 3"),
+    ("14,,,,monthly,3", "is monthly, so may_move_days can't be above 13"),
+    ("183,,,,yearly,3", "is yearly, so may_move_days can't be above 182"),
+  )
+  expect ("{read_series(cells).size} requests" catch e { "{e}" }) == "request R1 {message}"
+}
+
+test "a file with only one of the two columns can't ask for a series" {
+  row = "R1,2027-01-01,Ng,Ann,Tom,2027-03-07,,,,,,"
+  expect read("{header},masses\n{row},\n") == [read_row(row)]
+  expect read("{header},masses\n{row},3\n") fails BadSeries { id: "R1", mistake: :no_repeats }
+}
