@@ -349,6 +349,47 @@ const three_series = """
 
   """
 
+test "the plan lists the later Masses that are beyond the schedule last" with scenarios {
+  with_series(three_series, () => {
+    expect output_of("plan p") == """
+      DRAFT: 10 new decisions may change until you run `intentions record`.
+
+      Waiting: 0
+
+      Forwarded: 3
+        R3/2: Ben Okafor, from Ada Okafor
+          To be sent elsewhere
+        R3/3: Ben Okafor, from Ada Okafor
+          To be sent elsewhere
+        R3/5: Ben Okafor, from Ada Okafor
+          To be sent elsewhere
+
+      Placed: 7
+        R1: John Murphy, from Kate Murphy
+          Sunday, March 7, 2027 at 10:00 AM
+        R2: Paolo Rossi, from Gina Rossi
+          Sunday, January 31, 2027 at 10:00 AM
+        R2/2: Paolo Rossi, from Gina Rossi
+          Sunday, February 28, 2027 at 10:00 AM
+        R2/3: Paolo Rossi, from Gina Rossi
+          Wednesday, March 31, 2027 at 8:00 AM
+        R2/4: Paolo Rossi, from Gina Rossi
+          Friday, April 30, 2027 at 8:00 AM
+        R3: Ben Okafor, from Ada Okafor
+          Sunday, February 21, 2027 at 10:00 AM
+        R3/4: Ben Okafor, from Ada Okafor
+          Sunday, March 14, 2027 at 10:00 AM
+
+      Later: 2
+        R1/2: John Murphy, from Kate Murphy
+          Waiting for Tuesday, March 7, 2028: the schedule doesn't reach all of its dates yet
+        R1/3: John Murphy, from Kate Murphy
+          Waiting for Wednesday, March 7, 2029: the schedule doesn't reach all of its dates yet
+
+      """
+  })
+}
+
 test "each Mass of a series is decided by itself, and forwarded with its own part" with scenarios {
   with_series(three_series, () => {
     expect output_of("record p") == "Recorded 10 new decisions.\n"

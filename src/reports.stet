@@ -10,6 +10,14 @@ fn is_moved(terms: Terms, slot: Slot) -> Bool {
   slot.date != terms.date or not terms.is_preferred_time(slot.time)
 }
 
+// A Mass after the first of a series needs no attention while it waits for the schedule to reach
+// it.
+fn is_later(book: Book, at: Size) -> Bool {
+  book.parish.requests[at].in_series is some(series)
+    and series.number > 1
+    and book.outcomes[at] is :waiting(:beyond_schedule)
+}
+
 // Whether a request was decided on or after this date. One that is waiting is always current.
 fn is_current(book: Book, request: Size, since: Date?) -> Bool {
   require request < book.outcomes.size
@@ -146,19 +154,27 @@ fn status(terms: Terms, outcome: Outcome) -> Text {
   }
 }
 
-// Every request and its outcome, for the office. Those that are waiting come first.
+// Every request and its outcome, for the office. Those that are waiting come first, and a series'
+// Later Masses last.
 pub fn overview(book: Book) -> Text {
-  var waiting = List<Text>(), placed = List<Text>(), sent = List<Text>()
+  var waiting = List<Text>(), placed = List<Text>(), sent = List<Text>(), later = List<Text>()
   for at, request in book.parish.requests {
     entry = "  {heading(request)}\n    {status(request.terms, book.outcomes[at])}\n"
     match book.outcomes[at] {
+      :waiting(_) if is_later(book, at) => later.push(entry)
       :waiting(_) => waiting.push(entry)
       :forwarded => sent.push(entry)
       :placed(_) => placed.push(entry)
     }
   }
 
-  [section("Waiting", waiting), section("Forwarded", sent), section("Placed", placed)].join("\n")
+  var sections: List<Text> = [
+    section("Waiting", waiting),
+    section("Forwarded", sent),
+    section("Placed", placed),
+  ]
+  if not later.is_empty() { sections.push(section("Later", later)) }
+  sections.join("\n")
 }
 
 fn section(title: Str, entries: [Text]) -> Text { "{title}: {entries.size}\n{entries.join("")}" }

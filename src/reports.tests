@@ -2,6 +2,7 @@ import ./book { plan }
 import ./random_parishes { scenes_with_and_without_promises, shifted }
 import ./request { Promise }
 import ./samples { asks, march, mass, parish_of, sharing }
+import ./series { Series }
 
 // The first request was forwarded in an earlier plan, and the rest are decided on March 2.
 fn sample_book() -> Book {
@@ -96,6 +97,27 @@ test "the overview shows every request once" {
         Monday, March 8, 2027 at 8:00 AM, moved from Sunday, March 7, 2027
 
     """
+}
+
+// A weekly series that begins on March 24, in a parish with no Mass and a schedule to this day.
+fn unplaced_series(through: Int) -> Book {
+  var parish = parish_of([], [asks("Ng", 24)])
+  parish.requests = Series { repeats: :weekly, masses: 3 }.requests_for(parish.requests[0])
+  parish.schedule.through = march(through)
+  plan(parish, march(2))
+}
+
+test "a Mass is Later only if it isn't the first, and waits just for the schedule" {
+  (through, waiting, later) = each((23, 1, 2), (24, 1, 2), (31, 2, 1))
+  text = overview(unplaced_series(through))
+  expect text.starts_with("Waiting: {waiting}\n  1: ") and text.contains("\nLater: {later}\n")
+}
+
+test "a single request isn't Later, even if its id looks like a series'" {
+  var parish = parish_of([], [asks("Ng", 24)])
+  parish.requests[0].id = "1/2"
+  parish.schedule.through = march(23)
+  expect not overview(plan(parish, march(2))).contains("Later")
 }
 
 fn books_of(seed: u32) -> List<Book> {
