@@ -418,6 +418,71 @@ test "each Mass of a series is decided by itself, and forwarded with its own par
   })
 }
 
+test "a later Mass is placed once the schedule reaches it, and only that is news" with scenarios {
+  with_series(three_series, () => {
+    _ = output_of("record p")
+    expect output_of("confirmations p --since 2027-12-01", today: "2027-12-01")
+      == "There are no letters.\n"
+
+    write_schedule_through(2028)
+    write_series(
+      "R4,2027-11-20,Nguyen,Lan Nguyen,Minh Nguyen,2028-03-07,,yes,,,,10,,\n{three_series}"
+    )
+    expect output_of("confirmations p --since 2027-12-01", today: "2027-12-01") == """
+      DRAFT: 1 new decision may change until you run `intentions record`.
+
+      Dear Lan Nguyen,
+      Thank you for your Mass request (R4): Minh Nguyen
+      You asked for Tuesday, March 7, 2028.
+      It is on our waiting list, because no Mass that was asked for has room.
+      We have noted your offering of 10.00.
+
+      ---
+
+      Dear Kate Murphy,
+      Thank you for your request for 3 Masses (R1): John Murphy
+      2. The Mass will be on Tuesday, March 7, 2028 at 8:00 AM.
+      3. You asked for Wednesday, March 7, 2029. It is on our waiting list, because the schedule doesn't reach all of its dates yet.
+      We have noted your offering of 30.00.
+
+      """
+  })
+}
+
+test "a series gets one letter, with a line for each Mass" with scenarios {
+  rows = """
+    R1,2027-01-04,Rossi,Gina Rossi,Paolo Rossi,2027-02-06,,,1,,,30,monthly,3
+    R2,2027-01-18,Murphy,Kate Murphy,Nora Murphy,2028-02-29,,yes,,,,,yearly,2
+    R3,2027-01-04,Okafor,Ada Okafor,Ben Okafor,2027-01-12,,yes,,,,20,yearly,2
+
+    """
+  promises = `{"promises": {"R1": {"made": "2027-01-07", "decision": `
+    + `{"mass": {"date": "2027-02-07", "time": "10:00:00", "place": ""}}},`
+    + `"R3": {"made": "2027-01-05", "decision": `
+    + `{"mass": {"date": "2027-01-12", "time": "08:00:00", "place": ""}}}}}`
+  with_series(rows, () => {
+    write_file("p/promises.json", promises)
+    expect output_of("confirmations p --since 2027-01-07", today: "2027-01-20") == """
+      DRAFT: 2 new decisions may change until you run `intentions record`.
+
+      Dear Gina Rossi,
+      Thank you for your request for 3 Masses (R1): Paolo Rossi
+      1. The Mass will be on Sunday, February 7, 2027 at 10:00 AM. You asked for Saturday, February 6, 2027, and agreed that it could be moved.
+      2. The Mass will be on Friday, March 5, 2027 at 8:00 AM. You asked for Saturday, March 6, 2027, and agreed that it could be moved.
+      3. The Mass will be on Tuesday, April 6, 2027 at 8:00 AM.
+      We have noted your offering of 30.00.
+
+      ---
+
+      Dear Kate Murphy,
+      Thank you for your request for 2 Masses (R2): Nora Murphy
+      1. You asked for Tuesday, February 29, 2028. It is on our waiting list, because the schedule doesn't reach all of its dates yet.
+      2. You asked for Wednesday, February 28, 2029. It is on our waiting list, because the schedule doesn't reach all of its dates yet.
+
+      """
+  })
+}
+
 test "a series can grow, but can't be shortened past a promise until it's released" with scenarios {
   with_series(three_series.replace("monthly,4", ","), () => {
     expect output_of("record p") == "Recorded 7 new decisions.\n"

@@ -35,9 +35,23 @@ pub spec fn is_due(book: Book, at: Int, since: Date?) -> Bool {
   book.outcomes.get(at) is some(:waiting(_)) or decided >= first
 }
 
-// The positions of the requests that are due a letter, in order.
+// The positions of one row's Masses that its letter lists, among the first `count` requests.
+pub spec fn due_in_row(id: Str, book: Book, since: Date?, count: Int) -> [Int] {
+  range_list(0, count).filter(
+    at => book.parish.requests.get(at) is some(request)
+      and request.row_id() == id
+      and is_due(book, at, since)
+  )
+}
+
+// One position for each row that is due a letter, in order: its first due Mass that isn't Later.
 pub spec fn due_a_letter(book: Book, since: Date?) -> [Int] {
-  range_list(0, book.outcomes.size).filter(at => is_due(book, at, since))
+  range_list(0, book.outcomes.size).filter(
+    at => book.parish.requests.get(at) is some(request)
+      and due_in_row(request.row_id(), book, since, book.outcomes.size)
+          .first_where(each => not is_later(book, each))
+        == at
+  )
 }
 
 // A later request may join a Mass that isn't shared yet, and a celebrated one may have been shared
@@ -60,41 +74,89 @@ fn placement_lines(book: Book, terms: Terms, slot: Slot) -> List<Text> {
   lines
 }
 
-// The letter to one request's donor. It says nothing of anyone else's request.
-pub fn confirmation(book: Book, at: Size) -> Text {
-  request = book.parish.requests[at]
-  var lines: List<Text> = [
-    "Dear {one_line(request.donor)},",
-    "Thank you for your Mass request ({one_line(request.id)}): {one_line(request.intention)}",
-  ]
-  lines.append(match book.outcomes[at] {
-    :placed(slot) => placement_lines(book, request.terms, slot)
+// What a donor is told about one Mass.
+fn sentences(book: Book, at: Size) -> List<Text> {
+  terms = book.parish.requests[at].terms
+  match book.outcomes[at] {
+    :placed(slot) => placement_lines(book, terms, slot)
     :forwarded => [
-      "We couldn't offer it here on {wish(request.terms)}.",
+      "We couldn't offer it here on {wish(terms)}.",
       "As you agreed, we are sending it to be offered elsewhere.",
     ]
     :waiting(reason) => [
-      "You asked for {wish(request.terms)}.",
+      "You asked for {wish(terms)}.",
       "It is on our waiting list, because {reason.words}.",
     ]
-  })
+  }
+}
 
-  if request.offering > 0 {
-    lines.push("We have noted your offering of {request.offering}.")
+// The letter about these Masses, which are all of one row.
+fn letter(book: Book, listed: [Size]) -> Text {
+  request = book.parish.requests[listed[0]]
+  subject =
+    request.in_series.map(series => "request for {series.masses} Masses") else "Mass request"
+  var lines: List<Text> = [
+    "Dear {one_line(request.donor)},",
+    "Thank you for your {subject} ({one_line(request.row_id())}): {one_line(request.intention)}",
+  ]
+  for at in listed {
+    if book.parish.requests[at].in_series is some(series) {
+      lines.push("{series.number}. {sentences(book, at).join(" ")}")
+    } else {
+      lines.append(sentences(book, at))
+    }
   }
 
+  offering = request.in_series?.offering else request.offering
+  if offering > 0 { lines.push("We have noted your offering of {offering}.") }
   "{lines.join("\n")}\n"
 }
 
-// The letters for requests that are waiting, or that were decided on or after `since`.
-fn letters_since(book: Book, since: Date?) -> List<Text> {
-  // Each of those requests gets one letter, which is its own.
-  claim result.size == due_a_letter(book, since).size
-  claim every i, at in due_a_letter(book, since) { result[i] == confirmation(book, at) }
+// The letter to one request's donor, which for any Mass of a series is about them all. It says
+// nothing of anyone else's request.
+pub fn confirmation(book: Book, at: Size) -> Text {
+  request = book.parish.requests[at]
+  if request.in_series is none { return letter(book, [at]) }
+  var listed = List<Size>()
+  for each, other in book.parish.requests {
+    if other.row_id() == request.row_id() { listed.push(each) }
+  }
 
+  letter(book, listed)
+}
+
+// The positions of the Masses that are waiting, or were decided on or after `since`, by their row.
+fn current_by_row(book: Book, since: Date?) -> Map<Text, List<Size>> {
+  claim every id: Text {
+    (result.get(id) else []) == due_in_row(id, book, since, book.outcomes.size)
+  }
+
+  var rows = Map<Text, List<Size>>()
+  for at, request in book.parish.requests {
+    invariant every id: Text { (rows.get(id) else []) == due_in_row(id, book, since, at) }
+
+    if is_current(book, at, since) { rows.get_or_insert(request.row_id(), []).push(at) }
+  }
+
+  rows
+}
+
+// The letters for the rows with such a Mass, unless those are all Later ones.
+fn letters_since(book: Book, since: Date?) -> List<Text> {
+  // Each of those rows gets one letter, which is about its own Masses that are due.
+  claim result.size == due_a_letter(book, since).size
+  claim every i, at in due_a_letter(book, since) {
+    current_by_row(book, since).get(book.parish.requests[at].row_id()) is some(listed)
+      and result[i] == letter(book, listed)
+  }
+
+  rows = current_by_row(book, since)
   var letters = List<Text>()
-  for at in 0..book.outcomes.size {
-    if is_current(book, at, since) { letters.push(confirmation(book, at)) }
+  for at, request in book.parish.requests {
+    listed = rows.get(request.row_id()) else continue
+    if listed.first_where(each => not is_later(book, each)) == at {
+      letters.push(letter(book, listed))
+    }
   }
 
   letters

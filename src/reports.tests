@@ -120,6 +120,25 @@ test "a single request isn't Later, even if its id looks like a series'" {
   expect not overview(plan(parish, march(2))).contains("Later")
 }
 
+test "the letter for any Mass of a series is about them all, with the whole offering" {
+  terms = Terms { ..asks("Ng", 7, :flexible(1)), may_share: true, may_forward: true }
+  var parish =
+    parish_of([mass(8), Mass { ..mass(14), reserved_for: "The parish" }], [terms], sharing(2))
+  parish.requests[0].offering = 0.01
+  parish.requests = Series { repeats: :weekly, masses: 3 }.requests_for(parish.requests[0])
+  book = plan(parish, march(2))
+  expect confirmation(book, each(0..3)) == confirmations(book)
+  expect confirmations(book) == """
+    Dear Donor 1,
+    Thank you for your request for 3 Masses (1): Intention 1
+    1. The Mass will be on Monday, March 8, 2027 at 8:00 AM. You asked for Sunday, March 7, 2027, and agreed that it could be moved. As you agreed, it may be offered for other intentions too.
+    2. We couldn't offer it here on Sunday, March 14, 2027. As you agreed, we are sending it to be offered elsewhere.
+    3. You asked for Sunday, March 21, 2027. It is on our waiting list, because there is no Mass at that date and time.
+    We have noted your offering of 0.01.
+
+    """
+}
+
 fn books_of(seed: u32) -> List<Book> {
   scenes_with_and_without_promises(seed).map(scene => scene.book())
 }

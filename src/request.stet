@@ -47,6 +47,11 @@ pub data Request {
   in_series: InSeries? = none,
 }
 
+// The id of the row that asked for this Mass, which all the Masses of a series have in common.
+pub fn Request.row_id(self) -> Str {
+  if @in_series is some(series) { series.id } else { @id }
+}
+
 // Whether a request has neither of the things that put one first: a promise or an anniversary.
 pub fn Terms.is_ordinary(self) -> Bool { @promise is none and @timing is not :anniversary }
 
