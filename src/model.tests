@@ -7,6 +7,7 @@ import ./outcome { Outcome, Reason }
 import ./policy { Period, Policy }
 import ./promises { Conflict }
 import ./request { Request, Terms }
+import ./series { Series }
 
 pub data Seat { terms: Terms, mass: Mass }
 
@@ -187,4 +188,24 @@ pub fn one_could_step_aside(book: Book, terms: Terms) -> Bool {
   }
 
   false
+}
+
+// The terms of the rows that a family would have to write in place of a series.
+pub fn written_out(series: Series, first: Terms) -> List<Terms> {
+  var rows: List<Terms> = [first], year = Int(first.date.year), month = Int(first.date.month)
+  while rows.size < series.masses {
+    var next = Terms { ..first, promise: none }
+    if series.repeats is :weekly {
+      next.date = Date.from_day_number(rows[rows.size - 1].date.day_number() + 7)
+    } else {
+      if series.repeats is :yearly or month == 12 { year += 1 }
+      if series.repeats is :monthly { month = month % 12 + 1 }
+      next.date = [0, 1, 2, 3].filter_map(back => Date.of(year, month, first.date.day - back))[0]
+      next.time = none
+    }
+
+    rows.push(next)
+  }
+
+  rows
 }

@@ -5,8 +5,9 @@ import time { Date }
 import ./book { Book, Parish, Problem, plan }
 import ./calendar { Mass, Slot, Weekday }
 import ./policy { FamilyLimit, Period, Policy, Sharing }
-import ./request { Family, Request, Terms, Timing }
+import ./request { Family, Offering, Request, Terms, Timing }
 import ./samples { asks, date, march, mass, oclock, parish_of, popular, sharing }
+import ./series { Repeats, Series }
 
 pub data Scene { parish: Parish, today: Date }
 
@@ -182,6 +183,38 @@ pub fn scenes_with_and_without_promises(seed: u32) -> List<Scene> {
   for scene in copy scenes { scenes.push(scene.with_history(edit rng)) }
   for scene in copy scenes[..2] { scenes.push(scene.with_new_policy(edit rng).mended()) }
   scenes
+}
+
+// One row of a request list.
+pub data Row { asked: Request, series: Series? }
+
+// The scene's requests, of which about half become a series.
+pub fn Scene.random_rows(self, edit rng: Rng) -> List<Row> {
+  var rows = List<Row>()
+  for request in @parish.requests {
+    var row = Row { asked: request, series: none }
+    row.asked.offering = Offering.units(rng.below(5000))
+    repeats = pick(edit rng, Repeats.all)
+    if rng.below(2) == 0 {
+      row.series = Series { repeats, masses: 2 + rng.below(4) }
+      if request.terms.timing is :flexible(days) and days > 3 {
+        row.asked.terms.timing = :flexible(repeats.max_move_days)
+      }
+    }
+
+    rows.push(row)
+  }
+
+  rows
+}
+
+pub fn Scene.with_rows(self, rows: [Row]) -> Scene {
+  requests = rows.flat_map(row => row.requests())
+  Scene { parish: Parish { ..@parish, requests }, today: @today }
+}
+
+fn Row.requests(self) -> List<Request> {
+  if @series is some(series) { series.requests_for(@asked) } else { [@asked] }
 }
 
 // The requests.csv of a random parish. Its columns aren't in README's order.

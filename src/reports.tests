@@ -1,5 +1,6 @@
+import random
 import ./book { plan }
-import ./random_parishes { scenes_with_and_without_promises, shifted }
+import ./random_parishes { random_scenes, scenes_with_and_without_promises, shifted }
 import ./request { Promise }
 import ./samples { asks, march, mass, parish_of, sharing }
 import ./series { Series }
@@ -221,6 +222,77 @@ test "the overview has each request once, under its outcome" (seed: u32) {
       }
 
       expect sections[part].contains("\n  {heading_of(request)}\n    {words}")
+    }
+  }
+}
+
+// Parishes with series, a few days after most of their decisions were recorded.
+fn books_with_series(seed: u32) -> List<Book> {
+  var rng = random.new(Int(seed) + 1), books = List<Book>()
+  for plain in random_scenes(seed) {
+    var scene = plain.with_rows(plain.random_rows(edit rng))
+    first = scene.book()
+    for at, edit request in scene.parish.requests {
+      if rng.below(4) > 0 { request.terms.promise = first.promise_for(at) }
+    }
+
+    scene.today = shifted(scene.today, rng.below(3))
+    books.push(scene.book())
+  }
+
+  books
+}
+
+// A random parish has a slash in an id only after the first Mass of a series.
+fn needs_no_attention(book: Book, at: Size) -> Bool {
+  book.parish.requests[at].id.contains("/") and book.outcomes[at] == :waiting(:beyond_schedule)
+}
+
+test "the overview has each Mass of a series once, and the Later ones last" (seed: u32) {
+  for book in books_with_series(seed) {
+    sections = overview(book).split_text("\n\n").list()
+    expect sections.sum(part => part.count("from Donor")) == book.outcomes.size
+    var later = 0
+    for at, request in book.parish.requests {
+      part = match book.outcomes[at] {
+        :waiting(_) => if needs_no_attention(book, at) { 3 } else { 0 }
+        :forwarded => 1
+        :placed(_) => 2
+      }
+
+      expect sections[part].contains("\n  {heading_of(request)}\n")
+      later += Int(part == 3)
+    }
+
+    expect if later == 0 { sections.size == 3 } else { sections[3].starts_with("Later: {later}\n") }
+  }
+}
+
+test "a series' letter has just its due Masses, and isn't written for Later ones alone" (
+  seed: u32,
+) {
+  for book in books_with_series(seed) {
+    requests = book.parish.requests
+    rows = List<Size>.filled_by(requests.size, at => at).chunks_by(at => requests[at].donor[..])
+    for since in dates_to_try(book) {
+      var letters = confirmations(book, since).split_text("Dear ").list()
+      _ = letters.remove(0)
+      for row in rows {
+        due = row.filter(
+          at => book.outcomes[at] is :waiting(_) or not is_older(book, requests[at], since)
+        )
+        if due.all(at => needs_no_attention(book, at)) { continue }
+        text = letters.remove(0)
+        expect text.starts_with("{requests[row[0]].donor},\n") and text.count("Intention") == 1
+        whole = row.sum(at => requests[at].offering)
+        expect text.contains("your offering of {whole}.\n") == (whole > 0)
+        if row.size == 1 { continue }
+        expect text.contains("for {row.size} Masses ({requests[row[0]].id}): ")
+        expect text.lines().filter(line => line.get(1) == '.').join("\n")
+          == due.map(at => "{at - row[0] + 1}. {sentences(book, at).join(" ")}").join("\n")
+      }
+
+      expect letters.is_empty()
     }
   }
 }

@@ -1,4 +1,8 @@
+import random
 import ./book { plan }
+import ./model { written_out }
+import ./promises_file { Record }
+import ./random_parishes { random_scenes, shifted }
 import ./request { Promise, Timing }
 import ./samples { asks, date, march, mass, oclock, parish_of, popular, slot }
 
@@ -72,4 +76,50 @@ test "a promised request that becomes a series keeps its Mass, and the rest take
     :placed(slot(28)),
     :waiting(:beyond_schedule),
   ]
+}
+
+test "a series asks for just what its rows would, written out by hand" (series: Series, day: u16) {
+  asked = asked_on("{shifted(date("1999-01-01"), day)}", :anniversary)
+  expect series.requests_for(asked).map(request => request.terms)
+    == written_out(series, asked.terms)
+}
+
+test "no two Masses of a series are on one day, and its offering changes nothing" (seed: u32) {
+  var rng = random.new(Int(seed) + 1)
+  for scene in random_scenes(seed) {
+    var rows = scene.random_rows(edit rng), days = Set<(Text, Date)>()
+    book = scene.with_rows(rows).book()
+    expect book.outcomes.size == rows.sum(row => row.series?.masses else 1)
+    for at, request in book.parish.requests {
+      if book.outcomes[at] is :placed(slot) { expect days.add((request.donor, slot.date)) }
+    }
+
+    for edit row in rows { row.asked.offering = Offering.units(rng.below(1_000_000)) }
+    expect scene.with_rows(rows).book().outcomes == book.outcomes
+  }
+}
+
+test "lengthening a series, or making one of a request, takes away nobody's promise" (seed: u32) {
+  var rng = random.new(Int(seed) + 1)
+  for scene in random_scenes(seed) {
+    rows = scene.random_rows(edit rng)
+    var shorter = copy rows
+    for edit row in shorter {
+      series = row.series else continue
+      row.series =
+        MassCount.of(series.masses - rng.below(4)).map(masses => Series { ..series, masses })
+    }
+
+    before = scene.with_rows(shorter).book()
+    var later = scene.with_rows(rows)
+    later.today = shifted(scene.today, rng.below(10))
+    Record.of(before).attach_to(edit later.parish.requests)
+    after = later.book()
+    for at, request in before.parish.requests {
+      if before.outcomes[at] is :waiting(_) { continue }
+      now = after.parish.requests.find_where(each => each.id == request.id)
+        else panic("it's listed")
+      expect after.outcomes[now] == before.outcomes[at]
+    }
+  }
 }
