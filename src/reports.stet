@@ -44,13 +44,19 @@ pub spec fn due_in_row(id: Str, book: Book, since: Date?, count: Int) -> [Int] {
   )
 }
 
-// One position for each row that is due a letter, in order: its first due Mass that isn't Later.
+// The row of a Mass that is due, and isn't a Later one.
+pub spec fn row_to_write_to(book: Book, at: Int, since: Date?) -> Str? {
+  request = try book.parish.requests.get(at)
+  can_wait = (request.in_series?.number else 1) > 1
+    and book.outcomes.get(at) is some(:waiting(:beyond_schedule))
+  if is_due(book, at, since) and not can_wait { request.row_id() } else { none }
+}
+
+// The position of the first such Mass in each row that has one, in order.
 pub spec fn due_a_letter(book: Book, since: Date?) -> [Int] {
   range_list(0, book.outcomes.size).filter(
-    at => book.parish.requests.get(at) is some(request)
-      and due_in_row(request.row_id(), book, since, book.outcomes.size)
-          .first_where(each => not is_later(book, each))
-        == at
+    at => row_to_write_to(book, at, since) is some(id)
+      and every earlier in 0..at { row_to_write_to(book, earlier, since) != id }
   )
 }
 
@@ -151,11 +157,14 @@ fn letters_since(book: Book, since: Date?) -> List<Text> {
   }
 
   rows = current_by_row(book, since)
-  var letters = List<Text>()
+  var letters = List<Text>(), written = Set<Text>()
   for at, request in book.parish.requests {
-    listed = rows.get(request.row_id()) else continue
-    if listed.first_where(each => not is_later(book, each)) == at {
-      letters.push(letter(book, listed))
+    invariant every id: Text {
+      written.has(id) == any earlier in 0..at { row_to_write_to(book, earlier, since) == id }
+    }
+
+    if is_current(book, at, since) and not is_later(book, at) and written.add(request.row_id()) {
+      letters.push(letter(book, rows.get(request.row_id()) else panic("this Mass is current")))
     }
   }
 

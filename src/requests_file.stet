@@ -128,6 +128,13 @@ fn Row.to_request(self) -> Request {
 }
 
 fn Row.series(self) -> Series? {
+  claim if succeeds {
+    match result {
+      some(wanted) => @repeats == wanted.repeats.name and @masses?.to_int() == wanted.masses
+      none => @repeats is none and @masses is none
+    }
+  }
+
   if @repeats is none and @masses is none { return none }
   word = @repeats else fail BadSeries { id: @id, mistake: :no_repeats }
   count = @masses else fail BadSeries { id: @id, mistake: :no_masses }
@@ -140,6 +147,15 @@ fn Row.series(self) -> Series? {
 fn mass_count(text: Str) -> MassCount? { MassCount.of(try text.to_int()) }
 
 fn Row.to_requests(self) -> List<Request> {
+  claim if succeeds {
+    result
+      == if @series() is some(wanted) {
+        wanted.requests_for(@to_request())
+      } else {
+        [@to_request()]
+      }
+  }
+
   asked = @to_request()
   if @series() is some(wanted) { wanted.requests_for(asked) } else { [asked] }
 }
