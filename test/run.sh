@@ -66,3 +66,30 @@ mv stricter parish/parish.json
 "$PROGRAM" plan parish --today 2027-12-31 | diff - year
 "$PROGRAM" confirmations parish --today 2027-12-31 | diff - letters
 "$PROGRAM" bulletin parish --from 2027-01-01 --through 2027-12-31 --today 2027-12-31 | diff - bulletin
+
+# The first 400 rows again, each as a series of 120 Masses.
+series=${SERIES:-400}
+rm parish/promises.json
+awk -F, -v OFS=, -v count="$series" '
+  BEGIN { split("weekly monthly yearly", repeats, " "); split("3 13 182", most, " ") }
+  NR == 1 { print $0, "repeats", "masses" }
+  NR > 1 && NR <= count + 1 {
+    kind = 1 + NR % 3
+    if ($9 > most[kind]) $9 = most[kind]
+    print $0, repeats[kind], 120
+  }' parish/requests.csv > rows
+mv rows parish/requests.csv
+
+run plan parish > draft
+run record parish > /dev/null
+run plan parish > overview
+tail -n +3 draft | diff - overview
+run confirmations parish > letters
+
+masses=$((series * 120))
+expect "entries for series" "$masses" "$(grep -c '^  R' overview)"
+expect "Masses of series" "$masses" "$(grep '^  R' overview | sort -u | grep -c .)"
+expect "letters for series" "$series" "$(grep -c '^Dear ' letters)"
+expect "Masses in the letters" "$masses" "$(grep -c '^[0-9]*\. ' letters)"
+expect "Masses to forward" "$(sed -n 's/^Forwarded: //p' overview)" \
+  "$(run forwarding parish | grep -c '^R')"
