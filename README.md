@@ -2,8 +2,9 @@
 
 A library, with a small command, that places requests for Mass intentions in a parish's calendar.
 Anniversaries go first, flexible requests move to nearby dates, and each family gets a limited share
-of the popular Masses. It writes bulletin listings, confirmations, and a list of the requests that
-may be sent elsewhere. [NOTES.md](NOTES.md) has the finer rules.
+of the popular Masses. A family can ask once for a Mass every week, month or year. It writes
+bulletin listings, confirmations, and a list of the requests that may be sent elsewhere.
+[NOTES.md](NOTES.md) has the finer rules.
 
 ## The command
 
@@ -64,6 +65,19 @@ See [the example](example/requests.csv). It's UTF-8, and other columns are ignor
 | `may_move_days` | How many days earlier or later it may be, at any time of day. Empty means 0 |
 | `may_share`, `may_forward` | yes, if the donor agreed to a shared Mass, or to sending it elsewhere. Empty means no |
 | `offering` | An amount such as 10.00, or empty. It's only printed |
+| `repeats`, `masses` | For a series: weekly, monthly or yearly, and from 2 to 120. Otherwise both are empty or absent |
+
+### A series
+
+A row with `repeats` and `masses` asks for its first Mass on `date`, and the rest are counted from
+that date. Each is a request of its own, named R1, R1/2, R1/3 and so on, and has an equal part of
+the offering. `may_move_days` can be at most 3 in a weekly series, 13 in a monthly one and 182 in a
+yearly one. In the last two, `time` is for the first Mass alone.
+
+`plan` lists the Masses after the first that wait for the schedule to reach them in a last section,
+Later. They need no attention, and are planned like any other once you extend the schedule. A series
+gets one letter, with a line for each Mass. A promised request can become a series, and a series can
+grow, but to shorten one past a promise you first have to release that Mass by its name.
 
 ## The library
 
@@ -89,6 +103,13 @@ You can also build a `Parish` from the types in `calendar`, `policy` and `reques
 `Book.promise_for`, and pass it back in that request's `terms.promise` from then on.
 The listings stop at `schedule.through`. `bulletin.text` says so if you ask for later days, and a
 layout of your own should too.
+
+For a series, build the `Request` for its first Mass, with the whole offering, and pass it to
+`requests_for`, as in `series.Series { repeats: :yearly, masses: 3 }.requests_for(request)`. That
+returns a request for each Mass, or fails if they may move too far or would run past the year 9999.
+Put them all in `parish.requests`, in order, in place of the one. Each has its own id and its own
+promise. `promises_file.Record.attach_to` hands stored promises out by id, and fails if one has lost
+its request, as when a series is shortened.
 
 ## What is proved, and what is tested
 
@@ -129,8 +150,10 @@ These are proved too, of requests that have no promise yet (src/fairness.stet):
 - A request with no Mass is forwarded exactly when its donor agreed, its last date is after today
   and within the schedule, and the Masses that it could have are full, reserved or over its family's
   share. Otherwise it waits. It's told that the date has passed exactly when its last date is before
-  today, and that a Mass can't be booked on the day itself exactly when that date is today. Any
-  other reason is true of the days after today.
+  today, and that a Mass can't be booked on the day itself exactly when that date is today. It's
+  told that there is no Mass at its date and time only if the schedule has none that it accepts, and
+  that its remaining dates have no Mass only if it accepts some, all today or earlier. Any other
+  reason is true of the days after today.
 
 It's also proved that when the planner looks for an open Mass, it finds the best by the order in
 NOTES.md: alone before shared, then the nearest date, and then the ties.
@@ -138,6 +161,21 @@ NOTES.md: alone before shared, then the nearest date, and then the ties.
 A move to make room is proved to cost nobody a place. That ordinary requests are placed again only
 for an anniversary's sake, that moves are made only when needed, whom they move, and how much room
 they find are only tested, against a plain model and on examples.
+
+### A series of Masses
+
+Everything above holds of each Mass of a series. These are proved too (src/series.stet):
+
+- A series gives as many requests as it has Masses, each with its date and time, and with the row's
+  family, date received, anniversary, days to move and consents.
+- No book places two of them on the same day.
+- The parts of the offering add up to it exactly. They differ by a cent at most, and the larger ones
+  come first.
+- Neither the offering nor the length of the series changes a Mass's name or what the planner is
+  told about it.
+
+How the names are spelled, and that a book is never refused over a promise just because a series has
+grown, are only tested.
 
 ### When a book is refused
 
@@ -154,14 +192,14 @@ That the promise which is named is a broken one, and the reason that is given, a
 
 | Proved | Only tested |
 |-|-|
-| Each row of requests.csv becomes one request, with its dates, anniversary, days to move and consents. Its offering has no part in what the planner sees | Splitting the file into rows and cells |
+| Each row of requests.csv becomes one request, or those of its series, with its dates, anniversary, days to move and consents. Its offering has no part in what the planner sees | Splitting the file into rows and cells, and which mistakes are refused |
 | The policy's limit, exceptions and sharing reach the planner as they were parsed | Parsing parish.json, and turning its weekly pattern into Masses, popular and reserved ones included |
 | Each decision is recorded under its request's id, and reads back the same. A plan made with that record keeps it, recording again changes no promise, and a release takes back just one | That the commands read and save promises.json, and that `record` survives a crash or another run beside it |
 | `bulletin.listings` has each Mass of its dates once, with exactly the intentions that were placed there | The printed bulletin, its order, its line about the schedule's end, and that it names no donor or offering |
-| Each request gets one letter, and `reports.forwarded` has each forwarded request once, unless `--since` rules it out | What a letter says, the printed forwarding list and the overview |
+| Each row gets one letter, unless `--since` rules out all but its Later Masses. `reports.forwarded` has each forwarded request once, unless `--since` rules it out | What a letter says, the printed forwarding list and the overview |
 
 The tests plan random parishes that cross months, quarters and years, follow an office through a
 season of arrivals, records, releases and new policies, and read the printed reports back. A year
 with 5,000 requests is usually planned in a second or two. Making room is the slow part: with a
 dozen intentions to every Mass, and half of the donors free to move all year, it takes about half a
-minute.
+minute. 400 series of 120 Masses each take about a second, and 5,000 take 10 to 30 seconds.
