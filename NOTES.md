@@ -1,9 +1,10 @@
 # Notes
 
 ## Open questions about the spec
-- When a series grows or shrinks, its offering is divided again, even for a Mass that was already
-  sent elsewhere with its old part. Should that part stay as it was sent? Here it doesn't, since the
-  parts have to be equal, so the office has to settle the difference.
+- How many weeks may a Mass of a series move? The ticket for `may_move_weeks` doesn't say, and with
+  no limit two of them could land on one day, against rule 9. Here it may move no further in weeks
+  than in days: not at all if weekly, 1 week if monthly and 26 if yearly. More is refused. Should a
+  yearly series be allowed up to 52? Its Masses couldn't share a day, but could change order.
 
 ## Rules that must always hold
 1. My request is placed once, forwarded, or shown as waiting. It is never lost or doubled.
@@ -21,6 +22,8 @@
    two are placed on the same day.
 10. The parts of my offering add up to exactly what I gave, and never affect who gets which Mass.
 11. Lengthening a series takes away nobody's promised Mass.
+12. If I allow only whole weeks, my Mass is on the day of the week that I asked for, and within
+    those weeks.
 
 ## Other rules
 - After anniversaries, requests go by the date received, and then by their order in the list.
@@ -28,6 +31,9 @@
 - A Mass alone on a nearby date comes before a shared one on the date that was asked for.
 - Otherwise a request gets the nearest date that is open. Ties go to the time that was asked for,
   then to a Mass that isn't popular, and then to the earlier Mass.
+- A request that may move by whole weeks is a flexible one with fewer dates. Its last date is that
+  many weeks after the one that was asked for.
+- An anniversary that may move is refused, whether by days or by weeks.
 - A request with no promise yet may be moved, within its donor's wishes, for a later one that would
   otherwise get nothing. Of several who could move, the last to ask is tried first. Only an ordinary
   request can lose its place altogether, and only when a move lets a waiting anniversary in.
@@ -83,3 +89,4 @@
   that is another row's id is refused, and so is shortening a series past a promise.
 - A Later Mass is one after the first that waits because the schedule doesn't reach all its dates.
 - A series' offering is divided equally in cents, and the earliest Masses get one odd cent each.
+  It's divided again when the series grows or shrinks, even if a part was already sent elsewhere.
