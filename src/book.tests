@@ -61,6 +61,20 @@ test "a request that accepts only Masses of today or earlier is told that none r
     == [:waiting(:no_mass_left), :waiting(:no_mass)]
 }
 
+test "a request for whole weeks waits or is forwarded by its last date" {
+  requests = [6, 7, 8, 9, 10, 24, 25].map(day => or_elsewhere(asks("Ng", day, :whole_weeks(1))))
+  taken = [17, 18].map(day => Mass { ..mass(day), reserved_for: "The parish" })
+  expect outcomes(taken + [mass(8), mass(19)], requests, march(14)) == [
+    :waiting(:date_passed),
+    :waiting(:same_day),
+    :waiting(:no_mass_left),
+    :waiting(:no_mass),
+    :forwarded,
+    :forwarded,
+    :waiting(:beyond_schedule),
+  ]
+}
+
 test "a request for a date beyond the schedule waits for it, and isn't moved to an earlier Mass" {
   in_april = Terms { ..asks("Ng", 31, :flexible(7)), date: date("2027-04-01") }
   expect outcomes([mass(31)], [in_april]) == [:waiting(:beyond_schedule)]

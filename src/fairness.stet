@@ -76,7 +76,12 @@ pub spec fn Inputs.has_grounds(self, outcomes: [Outcome], terms: Terms, outcome:
   if outcome is :placed(_) { return terms.date <= @schedule.through }
   if not @has_nothing_for(outcomes, terms) { return false }
 
-  last_day = terms.date.day_number() + if terms.timing is :flexible(days) { days } else { 0 }
+  last_day = terms.date.day_number() + match terms.timing {
+    :anniversary | :fixed => 0
+    :flexible(days) => days
+    :whole_weeks(weeks) => 7 * weeks
+  }
+
   if last_day < @today.day_number() { return outcome == :waiting(:date_passed) }
   if last_day == @today.day_number() { return outcome == :waiting(:same_day) }
   if last_day > @schedule.through.day_number() { return outcome == :waiting(:beyond_schedule) }

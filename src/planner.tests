@@ -33,6 +33,18 @@ test "flexible requests move to the nearest date, and to the earlier of two" {
     == [slot(7), slot(6), slot(8), slot(9), none]
 }
 
+test "requests for whole weeks move to the nearest Sunday, and never to a vigil or a Monday" {
+  masses = [mass(28), mass(21), mass(15), mass(14), mass(13, 17), mass(7)]
+  expect seats(masses, List.filled(4, asks("Ng", 14, :whole_weeks(1))))
+    == [slot(14), slot(7), slot(21), none]
+}
+
+test "a request for whole weeks steps aside to another of its dates, and to no other day" {
+  requests = [asks("Ng", 10, :whole_weeks(2)), later(asks("Roy", 10))]
+  expect seats([mass(10), mass(11), mass(24)], requests) == [slot(24), slot(10)]
+  expect seats([mass(10), mass(11), mass(31)], requests) == [slot(10), none]
+}
+
 test "the time that was asked for comes first, and then a Mass that isn't popular" {
   masses = [popular(7, 10), mass(7, 17)]
   expect seats(masses, [asks("Ng", 7)]) == [slot(7, 17)]

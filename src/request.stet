@@ -8,10 +8,13 @@ pub type Family { key: Text }
 
 pub fn Family.new(name: Str) -> Family { Family { key: names.key(name) } }
 
+pub type Weeks = Int where 1 <= it <= 52
+
 pub type Timing =
-  | anniversary           // only the date that was asked for, and ahead of other requests
-  | fixed                 // only the date that was asked for
-  | flexible(days: Size)  // any Mass up to this many days before or after it
+  | anniversary                // only the date that was asked for, and ahead of other requests
+  | fixed                      // only the date that was asked for
+  | flexible(days: Size)       // any Mass up to this many days before or after it
+  | whole_weeks(weeks: Weeks)  // any Mass on its day of the week, up to this many weeks either way
 
 pub type Decision = mass(Slot) | forwarding
 
@@ -64,21 +67,33 @@ pub fn Terms.days_from_wish(self, date: Date) -> Int { time.days_between(@date, 
 
 pub fn Terms.is_preferred_time(self, at: TimeOfDay) -> Bool { @time is none or @time == at }
 
-// Whether the donor would be content with this Mass. A time binds unless the request is flexible.
+// Whether the donor would be content with this Mass. A time binds unless the request may move.
 pub fn Terms.accepts(self, slot: Slot) -> Bool {
   claim result == match @timing {
     :anniversary | :fixed => slot.date == @date and (@time is none or @time == slot.time)
     :flexible(days) => -days <= slot.date.day_number() - @date.day_number() <= days
+    :whole_weeks(weeks) => any moved in -weeks..=weeks {
+      slot.date.day_number() == @date.day_number() + 7 * moved
+    }
   }
 
   match @timing {
     :anniversary | :fixed => slot.date == @date and @is_preferred_time(slot.time)
     :flexible(days) => @days_from_wish(slot.date) <= days
+    :whole_weeks(weeks) => {
+      days = @days_from_wish(slot.date)
+      days <= 7 * weeks and days % 7 == 0
+    }
   }
 }
 
+// How far the donor's first and last dates are from the one that was asked for.
 pub fn Terms.days_to_move(self) -> Int {
-  if @timing is :flexible(days) { days } else { 0 }
+  match @timing {
+    :anniversary | :fixed => 0
+    :flexible(days) => days
+    :whole_weeks(weeks) => 7 * weeks
+  }
 }
 
 // Whether some date that the donor would accept is later than this one.

@@ -16,6 +16,13 @@ test "a flexible request accepts any time within its days, either way" {
   expect terms.accepts(slot(day)) == (5 <= day <= 9)
 }
 
+test "a request for whole weeks accepts any time on its day of the week, and no day in between" {
+  terms = Terms { ..asks("Ng", 16, :whole_weeks(each(1, 2))), time: oclock(10) }
+  days: List<Int> = if terms.timing == :whole_weeks(1) { [9, 16, 23] } else { [2, 9, 16, 23, 30] }
+  day = each(1..=31)
+  expect terms.accepts(slot(day, each(8, 10))) == days.has(day)
+}
+
 test "case and spacing don't make a new family" {
   expect Family("  de la  CRUZ ") == Family("De la Cruz")
   expect Family("NÚÑEZ") == Family("núñez")

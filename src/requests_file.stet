@@ -94,6 +94,7 @@ spec fn Row.is_read_as(self, request: Request) -> Bool {
       :anniversary => @anniversary is some(true) and days == 0
       :fixed => @anniversary is not some(true) and days == 0
       :flexible(allowed) => @anniversary is not some(true) and allowed == days and days > 0
+      :whole_weeks(_) => false
     }
 }
 
