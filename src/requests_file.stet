@@ -1,7 +1,7 @@
 // Reads requests.csv, which has a row for each request, as a web form or a spreadsheet writes it.
 import csv
 import time { Date, TimeOfDay }
-import ./request { Family, MassCount, Offering, Request, Terms, Timing }
+import ./request { Family, MassCount, Offering, Request, Terms, Timing, Weeks }
 import ./series { Repeats, Series }
 import ./wording { Filled }
 
@@ -31,6 +31,7 @@ data Row {
   time: TimeCell?,
   anniversary: Bool?,
   may_move_days: Size?,
+  may_move_weeks: Text?,
   may_share: Bool?,
   may_forward: Bool?,
   offering: Offering?,
@@ -46,6 +47,18 @@ pub MovableAnniversary is Shown {
   fn text(self) -> Text {
     "request {@id} is an anniversary, whose date is fixed, but it has may_move_days"
   }
+}
+
+pub table WeeksMistake | words: Str {
+  bad_weeks            | "must have a whole number from 0 to 52 for may_move_weeks"
+  days_too             | "can't have both may_move_days and may_move_weeks above 0"
+  anniversary          | "is an anniversary, whose date is fixed, but it has may_move_weeks"
+}
+
+pub data BadWeeks { id: Text, mistake: WeeksMistake }
+
+pub BadWeeks is Shown {
+  fn text(self) -> Text { "request {@id} {@mistake.words}" }
 }
 
 pub table SeriesMistake | words: Str {
@@ -71,7 +84,11 @@ pub fn read(text: Str) -> List<Request> {
 }
 
 fn rows_of(text: Str) -> List<Row> {
-  options = csv.RecordOptions { allow_missing: ["repeats", "masses"], trim_cells: true }
+  options = csv.RecordOptions {
+    allow_missing: ["may_move_weeks", "repeats", "masses"],
+    trim_cells: true,
+  }
+
   csv.decode<Row>(text, ',', options)
 }
 
@@ -90,16 +107,36 @@ spec fn Row.is_read_as(self, request: Request) -> Bool {
     and terms.may_forward == (@may_forward is some(true))
     and terms.promise is none
     and request.in_series is none
+    and @weeks_written() == (if terms.timing is :whole_weeks(weeks) { Int(weeks) } else { 0 })
     and match terms.timing {
       :anniversary => @anniversary is some(true) and days == 0
       :fixed => @anniversary is not some(true) and days == 0
       :flexible(allowed) => @anniversary is not some(true) and allowed == days and days > 0
-      :whole_weeks(_) => false
+      :whole_weeks(_) => @anniversary is not some(true) and days == 0
     }
+}
+
+// An empty cell means 0, and one that isn't a whole number gives none.
+spec fn Row.weeks_written(self) -> Int? {
+  if @may_move_weeks is some(cell) { cell.to_int() } else { 0 }
+}
+
+// This is none if the cell is empty or 0.
+fn Row.weeks(self) -> Weeks? {
+  cell = try @may_move_weeks
+  count = cell.to_int() else fail BadWeeks { id: @id, mistake: :bad_weeks }
+  if count == 0 { return none }
+  Weeks.of(count) else fail BadWeeks { id: @id, mistake: :bad_weeks }
 }
 
 fn Row.timing(self) -> Timing {
   days = @may_move_days else 0
+  if @weeks() is some(weeks) {
+    if days > 0 { fail BadWeeks { id: @id, mistake: :days_too } }
+    if @anniversary == true { fail BadWeeks { id: @id, mistake: :anniversary } }
+    return :whole_weeks(weeks)
+  }
+
   if @anniversary != true {
     return if days > 0 { :flexible(days) } else { :fixed }
   }
@@ -110,7 +147,12 @@ fn Row.timing(self) -> Timing {
 }
 
 fn Row.to_request(self) -> Request {
-  claim fails == (@anniversary is some(true) and (@may_move_days else 0) > 0)
+  // A row may be an anniversary, move by days or move by weeks, but no two of those.
+  claim succeeds
+    == (@weeks_written() is some(weeks)
+      and 0 <= weeks <= 52
+      and Int(@anniversary is some(true)) + Int((@may_move_days else 0) > 0) + Int(weeks > 0) <= 1)
+
   claim if succeeds {
     @is_read_as(result) and result.terms.family == Family(@family)
   }

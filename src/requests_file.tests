@@ -61,6 +61,38 @@ test "requests read back as they were written, whatever is offered" (seed: u32, 
   }
 }
 
+// The cells are those for `anniversary`, `may_move_days` and `may_move_weeks`.
+fn read_timing(anniversary: Str, days: Str, weeks: Str) -> Timing {
+  row = "R1,2027-01-01,Ng,Ann,Tom,2027-03-07,,{anniversary},{days},,,,{weeks}"
+  read("{header},may_move_weeks\n{row}\n")[0].terms.timing
+}
+
+test "a row may move by 1 to 52 weeks" {
+  weeks: Weeks = each(1, 2, 52)
+  expect read_timing(each("", "no"), each("", "0"), " {weeks} ") == :whole_weeks(weeks)
+}
+
+test "an empty cell or 0 for the weeks changes nothing" {
+  weeks = each("", " ", "0")
+  expect read_timing("", "", weeks) == :fixed
+  expect read_timing("", "7", weeks) == :flexible(7)
+  expect read_timing("yes", "", weeks) == :anniversary
+}
+
+test "a mistake in the weeks is refused with its row and column" {
+  (anniversary, days, weeks, message) = each(
+    (
+      "",
+      "",
+      each("53", "-1", "1.5", "two", "99999999999999999999"),
+      "must have a whole number from 0 to 52 for may_move_weeks",
+    ),
+    (each("", "yes"), "1", "1", "can't have both may_move_days and may_move_weeks above 0"),
+    ("yes", "", "1", "is an anniversary, whose date is fixed, but it has may_move_weeks"),
+  )
+  expect ("{read_timing(anniversary, days, weeks)}" catch e { "{e}" }) == "request R1 {message}"
+}
+
 // The cells from `may_move_days` on, of a row that has the two columns for a series.
 fn read_series(cells: Str) -> List<Request> {
   read("{header},repeats,masses\nR1,2027-01-01,Ng,Ann,Tom,2027-03-07,10:00,,{cells}\n")
