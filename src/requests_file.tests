@@ -125,6 +125,15 @@ test "a mistake in a series is refused with its row and column" {
   expect ("{read_series(cells).size} requests" catch e { "{e}" }) == "request R1 {message}"
 }
 
+test "a series that may move too many weeks is refused with its row and that column" {
+  (repeats, most) = each(("weekly", 0), ("monthly", 1), ("yearly", 26))
+  start =
+    "{header},repeats,masses,may_move_weeks\nR1,2027-01-01,Ng,Ann,Tom,2027-01-31,,,,,,,{repeats},2"
+  expect read("{start},{most}\n").size == 2
+  expect ("{read("{start},{most + 1}\n").size} requests" catch e { "{e}" })
+    == "request R1 is {repeats}, so may_move_weeks can't be above {most}"
+}
+
 test "a file with only one of the two columns can't ask for a series" {
   row = "R1,2027-01-01,Ng,Ann,Tom,2027-03-07,,,,,,"
   expect read("{header},masses\n{row},\n") == [read_row(row)]

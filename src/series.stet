@@ -13,13 +13,20 @@ pub table Repeats | max_move_days: Int {
 
 pub data Series { repeats: Repeats, masses: MassCount }
 
-pub type Problem = moves_too_far(id: Text, repeats: Repeats) | past_the_calendar(id: Text)
+pub type Problem =
+  | moves_too_far(id: Text, repeats: Repeats)
+  | moves_too_many_weeks(id: Text, repeats: Repeats)
+  | past_the_calendar(id: Text)
 
 pub Problem is Shown {
   fn text(self) -> Text {
     match self {
       :moves_too_far(id, repeats) =>
         "request {id} is {repeats.name}, so may_move_days can't be above {repeats.max_move_days}"
+      :moves_too_many_weeks(id, repeats) => {
+        most = repeats.max_move_days / 7
+        "request {id} is {repeats.name}, so may_move_weeks can't be above {most}"
+      }
       :past_the_calendar(id) => "request {id} has masses that would run past the year 9999"
     }
   }
@@ -58,6 +65,10 @@ pub fn Series.requests_for(self, asked: Request) -> List<Request> {
   }
 
   if asked.terms.days_to_move() > @repeats.max_move_days {
+    if asked.terms.timing is :whole_weeks(_) {
+      fail Problem.moves_too_many_weeks(asked.id, @repeats)
+    }
+
     fail Problem.moves_too_far(asked.id, @repeats)
   }
 

@@ -3,7 +3,7 @@ import ./book { plan }
 import ./model { written_out }
 import ./promises_file { Record }
 import ./random_parishes { random_scenes, shifted }
-import ./request { Promise, Timing }
+import ./request { Promise, Timing, Weeks }
 import ./samples { asks, date, march, mass, oclock, parish_of, popular, slot }
 
 fn asked_on(first: Str, timing: Timing = :fixed) -> Request {
@@ -55,6 +55,26 @@ test "a Mass can't be free to move as far as the day of another" {
     "R1",
     repeats,
   )
+}
+
+test "a Mass may move no further by weeks than by days" {
+  (repeats, most) = each((Repeats.weekly, 0), (Repeats.monthly, 1), (Repeats.yearly, 26))
+  series = Series { repeats, masses: 3 }
+  weeks = Weeks(each(1..=52))
+  asked = asked_on("2027-01-31", :whole_weeks(weeks))
+  if weeks <= most {
+    expect series.requests_for(asked).all(request => request.terms.timing == :whole_weeks(weeks))
+  } else {
+    expect series.requests_for(asked) fails Problem.moves_too_many_weeks("R1", repeats)
+  }
+}
+
+test "each Mass of a series that moves by weeks keeps the day of the week of its own date" {
+  // The first is for a Monday, and the second for Tuesday, March 23.
+  asked = asked_on("2026-03-23", :whole_weeks(1))
+  var parish = parish_of([mass(22), mass(29), mass(30)], [])
+  parish.requests = Series { repeats: :yearly, masses: 2 }.requests_for(asked)
+  expect plan(parish, march(1)).outcomes == [:waiting(:date_passed), :placed(slot(30))]
 }
 
 test "a series may reach the end of the calendar, but not pass it" {
