@@ -1,5 +1,6 @@
 // Plans random parishes, and compares who gets which Mass with the plain model.
 import random
+import time
 import ./book { Book, Parish, plan }
 import ./calendar { Mass }
 import ./model {
@@ -45,6 +46,16 @@ test "nobody goes without while a Mass could take them, and each is told why" (s
       if book.outcomes[i] is :placed(_) or request.terms.promise is not none { continue }
       expect open_masses(book, seats_of(book), request.terms).is_empty()
       expect book.outcomes[i] == outcome_without_mass(book, request.terms)
+    }
+  }
+}
+
+test "a request for whole weeks is on its day of the week, and within its weeks" (seed: u32) {
+  for scene in scenes_with_and_without_promises(seed) {
+    for seat in seats_of(scene.book()) {
+      :whole_weeks(weeks) = seat.terms.timing else continue
+      expect seat.mass.slot.date.weekday() == seat.terms.date.weekday()
+      expect time.days_between(seat.terms.date, seat.mass.slot.date).abs() / 7 <= weeks
     }
   }
 }

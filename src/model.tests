@@ -31,14 +31,18 @@ pub fn queue_of(requests: [Request]) -> List<Request> {
 }
 
 fn leeway(terms: Terms) -> Int {
+  if terms.timing is :whole_weeks(weeks) { return weeks * 7 }
   if terms.timing is :flexible(days) { days } else { 0 }
 }
 
 fn distance(a: Date, b: Date) -> Int { (a.day_number() - b.day_number()).abs() }
 
 fn wants(terms: Terms, mass: Mass) -> Bool {
-  distance(mass.slot.date, terms.date) <= leeway(terms)
-    and (terms.timing is :flexible(_) or (terms.time else mass.slot.time) == mass.slot.time)
+  distance(mass.slot.date, terms.date) <= leeway(terms) and match terms.timing {
+    :anniversary | :fixed => (terms.time else mass.slot.time) == mass.slot.time
+    :flexible(_) => true
+    :whole_weeks(_) => mass.slot.date.weekday() == terms.date.weekday()
+  }
 }
 
 // Whether the donor wants this Mass, and it may still be given out.

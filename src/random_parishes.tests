@@ -1,11 +1,11 @@
-// Small, crowded parishes at random. Each has one or two weeks of Masses, which often cross the end
-// of a month, a quarter or a year.
+// Small, crowded parishes at random. Each has a few weeks of Masses, which often cross the end of a
+// month, a quarter or a year.
 import random { Rng }
 import time { Date }
 import ./book { Book, Parish, Problem, plan }
 import ./calendar { Mass, Slot, Weekday }
 import ./policy { FamilyLimit, Period, Policy, Sharing }
-import ./request { Family, Offering, Request, Terms, Timing }
+import ./request { Family, Offering, Request, Terms, Timing, Weeks }
 import ./samples { asks, date, march, mass, oclock, parish_of, popular, sharing }
 import ./series { Repeats, Series }
 
@@ -95,10 +95,34 @@ fn random_scene(edit rng: Rng) -> Scene {
   Scene { parish, today: shifted(weeks[0], pick(edit rng, [-1, -1, -1, 2])) }
 }
 
-// Several for each seed, since the cases that matter most are rare.
+// Four weeks in a row, with Masses on just three days of each. Most requests move by whole weeks.
+fn weeks_scene(edit rng: Rng) -> Scene {
+  first = random_weeks(edit rng)[0]
+  weeks = [0, 7, 14, 21].map(days => shifted(first, days))
+  through = shifted(first, pick(edit rng, [22, 30, 60]))
+  masses = random_masses(edit rng, weeks)
+    .filter(mass => mass.slot.date <= through and time.days_between(first, mass.slot.date) % 7 < 3)
+  var requests = List<Terms>()
+  for _ in 0..rng.below(24) {
+    var terms = random_terms(edit rng, weeks)
+    terms.date = shifted(pick(edit rng, weeks), pick(edit rng, [0, 1, 1, 1, 2]))
+    if rng.below(3) > 0 {
+      terms.timing = :whole_weeks(Weeks(pick(edit rng, [1, 1, 1, 2, 3, 52])))
+    }
+
+    requests.push(terms)
+  }
+
+  var parish = parish_of(masses, requests, random_policy(edit rng))
+  parish.schedule.through = through
+  Scene { parish, today: shifted(first, pick(edit rng, [-1, -1, 1, 8, 15])) }
+}
+
+// Several for each seed, since the cases that matter most are rare, and then one of whole weeks.
 pub fn random_scenes(seed: u32, count: Size = 5) -> List<Scene> {
   var rng = random.new(seed), scenes = List<Scene>()
   for _ in 0..count { scenes.push(random_scene(edit rng)) }
+  scenes.push(weeks_scene(edit rng))
   scenes
 }
 
@@ -199,6 +223,9 @@ pub fn Scene.random_rows(self, edit rng: Rng) -> List<Row> {
       row.series = Series { repeats, masses: 2 + rng.below(4) }
       if request.terms.timing is :flexible(days) and days > 3 {
         row.asked.terms.timing = :flexible(repeats.max_move_days)
+      } else if request.terms.timing is :whole_weeks(weeks) {
+        allowed = Weeks.of(min(weeks, repeats.max_move_days / 7))
+        row.asked.terms.timing = if allowed is some(most) { :whole_weeks(most) } else { :fixed }
       }
     }
 
@@ -219,12 +246,13 @@ fn Row.requests(self) -> List<Request> {
 
 // The requests.csv of a random parish. Its columns aren't in README's order.
 pub fn requests_csv(requests: [Request]) -> Text {
-  var text = "offering,may_forward,may_share,may_move_days,anniversary,time,date,intention,donor,family,received,id\n"
+  var text = "offering,may_forward,may_share,may_move_weeks,may_move_days,anniversary,time,date,intention,donor,family,received,id\n"
   for request in requests {
     terms = request.terms
     days = if terms.timing is :flexible(days) { "{days}" } else { "" }
+    weeks = if terms.timing is :whole_weeks(weeks) { "{weeks}" } else { "" }
     time = terms.time.map(at => "{at}") else ""
-    text.add("{request.offering},{terms.may_forward},{terms.may_share},{days},")
+    text.add("{request.offering},{terms.may_forward},{terms.may_share},{weeks},{days},")
     text.add("{terms.timing is :anniversary},{time},{terms.date},{request.intention},")
     text.add("{request.donor},Family {terms.family.number()},{terms.received},{request.id}\n")
   }
