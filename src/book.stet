@@ -1,7 +1,7 @@
 // The library's entry point. `plan` takes a parish's schedule, policies and requests, and returns
 // the book, which has one outcome for each request.
 import time { Date }
-import ./calendar { Schedule, Slot }
+import ./calendar { Schedule, Slot, weekday_of }
 import ./fairness { Inputs, is_fair, puts_anniversaries_first, respects_priority }
 import ./ledger { Ledger }
 import ./ledger_lemmas {
@@ -195,5 +195,17 @@ pub proof fn offerings_are_ignored(a: Parish, b: Parish, today: Date) {
 
   claim if plan(a, today) returns first and plan(b, today) returns second {
     first.outcomes == second.outcomes
+  }
+}
+
+// In any book, a donor who allows only whole weeks has a Mass on the day of the week that they
+// asked for, and within those weeks, even if it was promised.
+pub proof fn whole_weeks_keep_their_day(book: Book, request: Size) {
+  require request < book.outcomes.size
+
+  spec terms = book.parish.requests[request].terms
+  claim if terms.timing is :whole_weeks(weeks) and book.outcomes[request] is :placed(slot) {
+    weekday_of(slot.date) == weekday_of(terms.date)
+      and (slot.date.day_number() - terms.date.day_number()).abs() <= 7 * weeks
   }
 }
