@@ -62,10 +62,27 @@ expect "open Masses" 0 "$(grep -c '(open)' bulletin)"
 "$PROGRAM" confirmations parish --today 2027-12-31 > letters
 sed -e '/"sharing"/d' -e 's/"popular_masses": 1, \(.*\),$/"popular_masses": 0, \1/' \
   parish/parish.json > stricter
+cp parish/parish.json first.json
 mv stricter parish/parish.json
 "$PROGRAM" plan parish --today 2027-12-31 | diff - year
 "$PROGRAM" confirmations parish --today 2027-12-31 | diff - letters
 "$PROGRAM" bulletin parish --from 2027-01-01 --through 2027-12-31 --today 2027-12-31 | diff - bulletin
+
+# The same rows in a new book, where each that could move does so by 1 to 52 whole weeks.
+mkdir weeks
+cp first.json weeks/parish.json
+awk -F, -v OFS=, '
+  NR == 1 { print $0, "may_move_weeks" }
+  NR > 1 { weeks = $9 > 52 ? 52 : $9; $9 = 0; print $0, weeks }
+  ' parish/requests.csv > weeks/requests.csv
+
+run plan weeks > draft
+run record weeks > /dev/null
+run plan weeks > overview
+tail -n +3 draft | diff - overview
+expect "entries for weeks" "$requests" "$(grep -c '^  R' overview)"
+grep 'moved from' overview > moved
+expect "moves to another day of the week" 0 "$(grep -cv '^ *\([A-Za-z]*,\) .* moved from \1' moved)"
 
 # The first 400 rows again, each as a series of 120 Masses.
 series=${SERIES:-400}
