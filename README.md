@@ -1,10 +1,10 @@
 # The Parish Intention Book
 
 A library, with a small command, that places requests for Mass intentions in a parish's calendar.
-Anniversaries go first, flexible requests move to nearby dates, and each family gets a limited share
-of the popular Masses. A family can ask once for a Mass every week, month or year. It writes
-bulletin listings, confirmations, and a list of the requests that may be sent elsewhere.
-[NOTES.md](NOTES.md) has the finer rules.
+Anniversaries go first, flexible requests move to nearby dates or by whole weeks, and each family
+gets a limited share of the popular Masses. A family can ask once for a Mass every week, month or
+year. It writes bulletin listings, confirmations, and a list of the requests that may be sent
+elsewhere. [NOTES.md](NOTES.md) has the finer rules.
 
 ## The command
 
@@ -63,21 +63,31 @@ See [the example](example/requests.csv). It's UTF-8, and other columns are ignor
 | `date`, `time` | The Mass that is wanted. An empty time means any Mass that day |
 | `anniversary` | yes, if the date is an anniversary, which can't move |
 | `may_move_days` | How many days earlier or later it may be, at any time of day. Empty means 0 |
+| `may_move_weeks` | How many whole weeks earlier or later it may be, from 0 to 52, at any time of day. Empty or absent means 0 |
 | `may_share`, `may_forward` | yes, if the donor agreed to a shared Mass, or to sending it elsewhere. Empty means no |
 | `offering` | An amount such as 10.00, or empty. It's only printed |
 | `repeats`, `masses` | For a series: weekly, monthly or yearly, and from 2 to 120. Otherwise both are empty or absent |
+
+With `may_move_weeks` of 2, a request for a Sunday may have that Sunday, or the one that is one or
+two weeks before or after it, and no day in between. A Saturday vigil isn't a Sunday. It works in
+the same way for any day of the week. A row can't have both this and `may_move_days` above 0, and an
+anniversary can have neither.
 
 ### A series
 
 A row with `repeats` and `masses` asks for its first Mass on `date`, and the rest are counted from
 that date. Each is a request of its own, named R1, R1/2, R1/3 and so on, and has an equal part of
 the offering. `may_move_days` can be at most 3 in a weekly series, 13 in a monthly one and 182 in a
-yearly one. In the last two, `time` is for the first Mass alone.
+yearly one, and `may_move_weeks` at most 0, 1 and 26. In a monthly or yearly series, `time` is for
+the first Mass alone, and a Mass that moves by weeks keeps the day of the week of its own date.
 
 `plan` lists the Masses after the first that wait for the schedule to reach them in a last section,
 Later. They need no attention, and are planned like any other once you extend the schedule. A series
 gets one letter, with a line for each Mass. A promised request can become a series, and a series can
 grow, but to shorten one past a promise you first have to release that Mass by its name.
+
+When a series grows or shrinks, its offering is divided again, even if one part was already sent
+elsewhere. The office has to settle that difference by hand.
 
 ## The library
 
@@ -104,6 +114,9 @@ You can also build a `Parish` from the types in `calendar`, `policy` and `reques
 The listings stop at `schedule.through`. `bulletin.text` says so if you ask for later days, and a
 layout of your own should too.
 
+For a request that may move by 1 to 52 whole weeks, set its `terms.timing`, as in `:whole_weeks(2)`.
+One that may move by 0 is `:fixed`.
+
 For a series, build the `Request` for its first Mass, with the whole offering, and pass it to
 `requests_for`, as in `series.Series { repeats: :yearly, masses: 3 }.requests_for(request)`. That
 returns a request for each Mass, or fails if they may move too far or would run past the year 9999.
@@ -129,6 +142,8 @@ These are proved of every book that `book.plan` returns (src/rules.stet and src/
 - An anniversary or a fixed request is placed only on its date, and at its time if it names one. A
   flexible one is placed only within its days. A new placement is always after today, and for a date
   that the schedule reaches.
+- A request that allows only whole weeks is placed only on the day of the week that it asked for,
+  and within those weeks.
 - A family that has a popular Mass after today is within its share, or its exception, for that
   calendar month, quarter or year, counting its celebrated Masses. Which names are one family is
   only tested.
@@ -167,7 +182,7 @@ they find are only tested, against a plain model and on examples.
 Everything above holds of each Mass of a series. These are proved too (src/series.stet):
 
 - A series gives as many requests as it has Masses, each with its date and time, and with the row's
-  family, date received, anniversary, days to move and consents.
+  family, date received, anniversary, days or weeks to move and consents.
 - No book places two of them on the same day.
 - The parts of the offering add up to it exactly. They differ by a cent at most, and the larger ones
   come first.
@@ -192,7 +207,7 @@ That the promise which is named is a broken one, and the reason that is given, a
 
 | Proved | Only tested |
 |-|-|
-| Each row of requests.csv becomes one request, or those of its series, with its dates, anniversary, days to move and consents. Its offering has no part in what the planner sees | Splitting the file into rows and cells, and which mistakes are refused |
+| Each row of requests.csv becomes one request, or those of its series, with its dates, anniversary, days or weeks to move and consents. Its offering has no part in what the planner sees | Splitting the file into rows and cells, and which mistakes are refused |
 | The policy's limit, exceptions and sharing reach the planner as they were parsed | Parsing parish.json, and turning its weekly pattern into Masses, popular and reserved ones included |
 | Each decision is recorded under its request's id, and reads back the same. A plan made with that record keeps it, recording again changes no promise, and a release takes back just one | That the commands read and save promises.json, and that `record` survives a crash or another run beside it |
 | `bulletin.listings` has each Mass of its dates once, with exactly the intentions that were placed there | The printed bulletin, its order, its line about the schedule's end, and that it names no donor or offering |
