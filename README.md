@@ -127,26 +127,24 @@ its request, as when a series is shortened.
 ## What is proved, and what is tested
 
 The proofs cover every run that ends without a panic. That the planner always ends, and has no
-panic, is only tested.
+panic, is only tested. So is which spellings count as one family or one place.
 
 ### What a book never does
 
 These are proved of every book that `book.plan` returns (src/rules.stet and src/book.stet):
 
 - Each request has exactly one outcome: placed at a Mass of the schedule, forwarded or waiting.
-- No Mass is in it twice, even under two spellings of its place. Which spellings are one place is
-  only tested.
+- No Mass is in it twice, even under two spellings of its place.
 - A request is forwarded only if its donor agreed.
 - A Mass, past or future, is shared only if all of its donors agreed, and a reserved one takes no
   request. A Mass after today is shared only within the policy's days of the week and number.
 - An anniversary or a fixed request is placed only on its date, and at its time if it names one. A
-  flexible one is placed only within its days. A new placement is always after today, and for a date
-  that the schedule reaches.
+  flexible one is placed only within its days. A new placement is always after today, and is never
+  made for a request whose own date is after the schedule's end.
 - A request that allows only whole weeks is placed only on the day of the week that it asked for,
   and within those weeks.
 - A family that has a popular Mass after today is within its share, or its exception, for that
-  calendar month, quarter or year, counting its celebrated Masses. Which names are one family is
-  only tested.
+  calendar month, quarter or year, counting its celebrated Masses.
 - A promise that is passed in is kept.
 - Changing the offerings changes no outcome.
 
@@ -154,32 +152,35 @@ These are proved of every book that `book.plan` returns (src/rules.stet and src/
 
 These are proved too, of requests that have no promise yet (src/fairness.stet):
 
-- Nobody goes without while a Mass could take them as the book stands.
+- Nobody goes without while a Mass after today could take them as the book stands. The exception is
+  a request for a date after the schedule's end, which waits even if it could move to an open Mass.
 - No ordinary request is in an anniversary's way. An anniversary goes without only if the promises
   and the other anniversaries, where they are in the book, leave no Mass open to it. The planner
   checks this on every call, and places the ordinary requests again if it isn't so.
-- Requests take their turns: anniversaries, and then those that were received earliest. That is, a
-  request goes without only if there is some seating of the promises and those ahead of it that
-  leaves it no Mass, and those all keep a place. That seating needn't be the book's, and another may
-  have had room, since NOTES.md's rules on making room allow only some moves.
+- Requests take their turns: anniversaries, and then those that were received earliest. A request
+  goes without only if the promises and the requests ahead of it could be arranged so as to leave it
+  no Mass. Another arrangement may have had room, so it isn't proved that a later request never ends
+  up with a Mass that an earlier one wanted.
 - A request with no Mass is forwarded exactly when its donor agreed, its last date is after today
-  and within the schedule, and the Masses that it could have are full, reserved or over its family's
-  share. Otherwise it waits. It's told that the date has passed exactly when its last date is before
-  today, and that a Mass can't be booked on the day itself exactly when that date is today. It's
-  told that there is no Mass at its date and time only if the schedule has none that it accepts, and
-  that its remaining dates have no Mass only if it accepts some, all today or earlier. Any other
-  reason is true of the days after today.
+  and within the schedule, and it accepts some Mass after today. Every such Mass is then full,
+  reserved or over its family's share. Otherwise it waits.
+- A waiting request is given the reason that fits: its last date has passed, is today or is beyond
+  the schedule, it accepts no Mass at all or none after today, or those that it accepts are full or
+  over its family's share. Days before the schedule begins count as having no Mass.
 
 It's also proved that when the planner looks for an open Mass, it finds the best by the order in
-NOTES.md: alone before shared, then the nearest date, and then the ties.
+NOTES.md: alone before shared, then the nearest date, and then the ties. A request may be moved
+from there to make room, and the move itself costs nobody a place.
 
-A move to make room is proved to cost nobody a place. That ordinary requests are placed again only
-for an anniversary's sake, that moves are made only when needed, whom they move, and how much room
-they find are only tested, against a plain model and on examples.
+The rest of making room is only tested, against a plain model and on examples: that moves are made
+only when needed, whom they move, how much room they find, and that ordinary requests are placed
+again only for an anniversary's sake.
 
 ### A series of Masses
 
-Everything above holds of each Mass of a series. These are proved too (src/series.stet):
+Everything above holds of each Mass of a series, going by that Mass's own date. So a monthly or
+yearly series that begins on a Sunday doesn't stay on Sundays, even if it allows only whole weeks.
+These are proved too (src/series.stet):
 
 - A series gives as many requests as it has Masses, each with its date and time, and with the row's
   family, date received, anniversary, days or weeks to move and consents.
@@ -207,11 +208,11 @@ That the promise which is named is a broken one, and the reason that is given, a
 
 | Proved | Only tested |
 |-|-|
-| Each row of requests.csv becomes one request, or those of its series, with its dates, anniversary, days or weeks to move and consents. Its offering has no part in what the planner sees | Splitting the file into rows and cells, and which mistakes are refused |
+| Each row of requests.csv becomes one request, or those of its series, with its dates, anniversary, days or weeks to move and consents. Its offering has no part in what the planner sees | Splitting the file into rows and cells, finding each column, reading a date, time, amount or "yes", and which mistakes are refused |
 | The policy's limit, exceptions and sharing reach the planner as they were parsed | Parsing parish.json, and turning its weekly pattern into Masses, popular and reserved ones included |
 | Each decision is recorded under its request's id, and reads back the same. A plan made with that record keeps it, recording again changes no promise, and a release takes back just one | That the commands read and save promises.json, and that `record` survives a crash or another run beside it |
 | `bulletin.listings` has each Mass of its dates once, with exactly the intentions that were placed there | The printed bulletin, its order, its line about the schedule's end, and that it names no donor or offering |
-| Each row gets one letter, unless `--since` rules out all but its Later Masses. `reports.forwarded` has each forwarded request once, unless `--since` rules it out | What a letter says, the printed forwarding list and the overview |
+| Each row gets one letter. With `--since`, it gets none if all its Masses were decided earlier or are Later ones. `reports.forwarded` has each forwarded request once, unless `--since` rules it out | What a letter says, the printed forwarding list and the overview |
 
 The tests plan random parishes that cross months, quarters and years, follow an office through a
 season of arrivals, records, releases and new policies, and read the printed reports back. A year
