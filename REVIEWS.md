@@ -52,3 +52,60 @@ These were seen too, and the owner has already settled them:
 - An anniversary can go without because of an earlier promise, whether that took its Mass or, while
   it was beyond the schedule, its family's share.
 - A forwarded 30.00 is listed as 10.00 once its request becomes a series of 3.
+
+## 2027-01-07, at df081a1 (a second look, where the first didn't)
+
+**One small bug was found.** The cases use example/parish.json and `--today 2027-01-07`.
+
+### The bug: a name in capitals can be a second family, with a second share
+
+    id,received,family,donor,intention,date,time,anniversary,may_move_days,may_share,may_forward,offering
+    R1,2027-01-04,Yılmaz,Ayşe Yılmaz,† Ali Yılmaz,2027-03-07,10:00,,,,,10
+    R2,2027-01-05,YILMAZ,Ayşe Yılmaz,† Can Yılmaz,2027-03-14,10:00,,,,,10
+    R3,2027-01-06,Rossi,Gina Rossi,† Paolo Rossi,2027-03-14,10:00,,,,yes,10
+
+- **The right answer:** R2 waits and R3 has March 14, as happens when R2's family is typed `yılmaz`.
+  YILMAZ is Yılmaz in capitals, NOTES.md makes names that differ only in case one family, and a
+  family may have one popular Mass a month.
+- **What `plan` did:** it gave the family both Sundays and forwarded R3, with no warning.
+- These pairs are two families too, though NOTES.md also sets aside the shape of an apostrophe or a
+  hyphen: `İpek` and `ipek`; `O'Neil` with `'` and with U+FF07, U+201B or U+02B9; and `A-B` with `-`
+  and with U+FF0D or U+2212. Weiß and WEISS are one, and so are the two encodings of Núñez.
+
+### What else was tried
+- 1,500 random offices through 8 recording days each, with series that grow, two churches, seasonal,
+  special and canceled Masses, a schedule that is extended, new policies and releases. A separate
+  checker read only what was printed. Each decision was in one letter, each forwarded part was
+  listed once with the right amount, nobody was passed over for an open Mass, and the plan and the
+  bulletin agreed with the letters.
+- 200 runs of `record`, with a kill sent partway. promises.json was always the old one or the new.
+- Other encodings and line endings, a list pasted twice, odd ids, repeated JSON names, time zones, a
+  linked folder, a parish inside another, and output to a full disk. A requests.csv that links out
+  of its folder is refused.
+- 14 crowded books of up to 9,600 Masses asked for, over one to five years. The slowest took 5 s.
+- The library from a caller of its own: README's example compiles, and a series keeps its promises.
+
+### For the owner to decide
+1. **Ditto marks can swallow a request.** In a list typed by hand, put `"` as the donor of R2 and of
+   R3 on the next line. CSV reads the two lines as one row, so R2 gets R3's intention and date, and
+   R2's own Mass is nowhere. The exit code is 0, and the only sign is a garbled donor. Should a cell
+   that holds what looks like another row be refused?
+2. **A special Mass drops the reservation and the popularity of the one that it replaces.** Add
+   `{"date": "2027-03-28", "time": "08:00", "popular": true}` for Easter, and a donor gets the Mass
+   for "The people of the parish". One at 10:00 without `popular` counts toward nobody's share.
+3. **A special Mass with no `place` replaces nothing if the weekly ones name theirs.** Reserve March
+   28 at 10:00 in that way, and a donor is still given 10:00 at St. Mary. The bulletin lists two
+   Masses at that hour. In a cancellation, no `place` means every place.
+4. **An exception whose family matches no request is ignored without a word.** With "Altar Soc." for
+   the Altar Society, its second Sunday in March is forwarded.
+5. **An invisible direction mark is printed as �.** Text pasted from a phone can carry one. With
+   U+200E after it, the bulletin prints "† John Murphy�", and letters do the same to a donor's name.
+6. **After a release, nothing says that there was an earlier decision.** A donor whose Mass was
+   canceled gets a letter with the new date, and no word that the old one is off. A forwarded
+   request that is released and forwarded again is listed as new, so it could be sent twice.
+7. **A reused id inherits the promise.** README forbids reuse, but nothing notices it. Type another
+   family's request for the same Mass over a recorded R1. It has that Mass with no DRAFT line, and
+   `--since` a later day writes it no letter.
+8. **In the library, a `Schedule` may hold Masses after its `through`.** With `through` March 10 and
+   a Mass on March 14, a request for March 14 waits while one for a full March 7 is moved there. The
+   bulletin lists that Mass, and then says that later days aren't listed. The command can't do this.
