@@ -1,10 +1,7 @@
 # Notes
 
 ## Open questions about the spec
-- How many weeks may a Mass of a series move? The ticket for `may_move_weeks` doesn't say, and with
-  no limit two of them could land on one day, against rule 9. Here it may move no further in weeks
-  than in days: not at all if weekly, 1 week if monthly and 26 if yearly. More is refused. Should a
-  yearly series be allowed up to 52? Its Masses couldn't share a day, but could change order.
+None.
 
 ## Rules that must always hold
 1. My request is placed once, forwarded, or shown as waiting. It is never lost or doubled.
@@ -84,6 +81,8 @@
   order, at the row's place in the list.
 - A series' dates are all counted from the first, and a month that lacks the day uses its last. Only
   a weekly series asks for its time after the first Mass.
+- A Mass of a series may move no weeks if weekly, 1 if monthly and 26 if yearly, so that the Masses
+  keep their order. More is refused.
 - A series is refused if it would run past the year 9999, where the calendar ends.
 - A Mass's name, such as R1/2, is its id. So `release R1` takes back only the first Mass, a name
   that is another row's id is refused, and so is shortening a series past a promise.
