@@ -709,6 +709,56 @@ test "a promised Monday has to be released before its row can ask for Sundays" w
   })
 }
 
+// A Mass on three weekdays and a popular one on Sundays, in March and April.
+const lent = `{"schedule": {"from": "2027-03-01", "through": "2027-04-30", "weekly": [`
+  + `{"days": ["monday", "wednesday", "friday"], "time": "08:00"},`
+  + `{"days": ["sunday"], "time": "10:00", "popular": true}]},`
+  + `"policy": {"family_limit": {"popular_masses": 1, "per": "month"}}}`
+
+// `more_headings` follow those of the example.
+fn with_typed(parish: Str, more_headings: Str, rows: Str, scene: fn()) {
+  with_example(() => {
+    write_file("p/parish.json", parish)
+    write_file("p/requests.csv", "{requests.lines()[0]}{more_headings}\n{rows}")
+    scene()
+  })
+}
+
+// No command prints a report or records anything.
+fn expect_refused(message: Str) {
+  for command in ["plan p", the_8th, "confirmations p", "forwarding p", "record p"] {
+    expect run_command("{command} --today 2027-01-07") == refusal(message)
+  }
+
+  expect read_file("p/promises.json") is none
+}
+
+fn ditto_marks_on(line: Int) -> Text {
+  "requests.csv: the row that begins on line {line} seems to have another row inside it. "
+    + `Ditto marks (") do that, so write out what they stand for`
+}
+
+test "ditto marks for a donor are refused with their line" with scenarios {
+  rows = """
+    R1,2027-01-04,Murphy,Kate Murphy,John Murphy,2027-03-01,,,,,,10
+    R2,2027-01-04,Murphy,",Mary Murphy,2027-03-03,,,,,,10
+    R3,2027-01-04,Murphy,",Pat Murphy,2027-03-05,,,,,,10
+
+    """
+  with_typed(lent, "", rows, () => expect_refused(ditto_marks_on(3)))
+}
+
+test "ditto marks in an ignored column are refused with their line" with scenarios {
+  rows = """
+    R1,2027-01-04,Murphy,Kate Murphy,John Murphy,2027-03-01,,,,,,10,cash
+    R2,2027-01-04,Rossi,Gina Rossi,Paolo Rossi,2027-03-03,,,,,,10,by check
+    R3,2027-01-04,Silva,Rui Silva,Ana Silva,2027-03-05,,,,,,10,"
+    R4,2027-01-04,Okafor,Ada Okafor,Ben Okafor,2027-03-08,,,,,,10,"
+
+    """
+  with_typed(lent, ",notes", rows, () => expect_refused(ditto_marks_on(4)))
+}
+
 type Day = Int where 5 <= it <= 10
 type Wish = anniversary | fixed | flexible
 data Arrival { is_murphy: Bool, day: Day, wish: Wish, may_share: Bool, may_forward: Bool }
