@@ -1,3 +1,4 @@
+import random { Rng }
 import ./random_parishes { random_scenes, requests_csv }
 import ./samples { asks, oclock }
 
@@ -138,4 +139,38 @@ test "a file with only one of the two columns can't ask for a series" {
   row = "R1,2027-01-01,Ng,Ann,Tom,2027-03-07,,,,,,"
   expect read("{header},masses\n{row},\n") == [read_row(row)]
   expect read("{header},masses\n{row},3\n") fails BadSeries { id: "R1", mistake: :no_repeats }
+}
+
+// Five rows. In the middle three, about half the cells of a few columns are ditto marks.
+fn rows_with_ditto_marks(edit rng: Rng) -> List<Text> {
+  columns = [2, 3, 4, rng.below(13), rng.below(13)].filter(_ => rng.below(3) > 0)
+  var rows = List<Text>()
+  for at in 0..5 {
+    var cells =
+      "R{at},2027-01-01,Ng,Ann,Tom,2027-03-07,,,,,,10,cash".split(',').map(cell => "{cell}")
+    if rng.below(8) == 0 { cells[4] = `"Tom Ng, deceased"` }
+    for column in columns {
+      if 1 <= at <= 3 and rng.below(2) == 0 { cells[column] = `"` }
+    }
+
+    rows.push(cells.join(","))
+  }
+
+  rows
+}
+
+test "wherever ditto marks are, each row is read or a line that has one is named" (seed: u32) {
+  var rng = random.new(seed)
+  for _ in 0..50 {
+    rows = rows_with_ditto_marks(edit rng)
+    ending = ["\n", "\r\n"][rng.below(2)]
+    text = "{header},{["notes", `"notes, if any"`][rng.below(2)]}{ending}{rows.join(ending)}"
+    answer = read(text).map(request => request.id).join(" ") catch e { "{e}" }
+    slips = [1, 2, 3].filter(at => rows[at].split(',').has(`"`))
+    if slips.is_empty() {
+      expect answer == "R0 R1 R2 R3 R4"
+    } else {
+      expect slips.any(at => answer.contains("line {at + 2}"))
+    }
+  }
 }
