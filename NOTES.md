@@ -21,6 +21,8 @@ None.
 11. Lengthening a series takes away nobody's promised Mass.
 12. If I allow only whole weeks, my Mass is on the day of the week that I asked for, and within
     those weeks.
+13. Every request that I typed is in the plan, or the list is refused with a message that leads me
+    to the slip.
 
 ## Other rules
 - After anniversaries, requests go by the date received, and then by their order in the list.
@@ -89,3 +91,6 @@ None.
 - A Later Mass is one after the first that waits because the schedule doesn't reach all its dates.
 - A series' offering is divided equally in cents, and the earliest Masses get one odd cent each.
   It's divided again when the series grows or shrinks, even if a part was already sent elsewhere.
+- Several ditto marks on a line can spread a lost row over several cells. So a row's cells that both
+  begin and end with a comma or a line break also count as one, for README's limit on a cell.
+- A ditto mark that runs on to a later line's quoted cell is refused with its own line.

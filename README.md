@@ -68,6 +68,11 @@ See [the example](example/requests.csv). It's UTF-8, and other columns are ignor
 | `offering` | An amount such as 10.00, or empty. It's only printed |
 | `repeats`, `masses` | For a series: weekly, monthly or yearly, and from 2 to 120. Otherwise both are empty or absent |
 
+Don't use ditto marks ("), since in CSV two of them join their lines into one row. A quoted cell may
+have several lines, but the list is refused if any cell, even in an ignored column, has a line
+break, a date such as 2027-03-03 and at least as many commas as the heading line. The message names
+the line where that row begins.
+
 With `may_move_weeks` of 2, a request for a Sunday may have that Sunday, or the one that is one or
 two weeks before or after it, and no day in between. A Saturday vigil isn't a Sunday. It works in
 the same way for any day of the week. A row can't have both this and `may_move_days` above 0, and an

@@ -1,6 +1,7 @@
 // Reads requests.csv, which has a row for each request, as a web form or a spreadsheet writes it.
 import csv
 import time { Date, TimeOfDay }
+import ./ditto_marks
 import ./request { Family, MassCount, Offering, Request, Terms, Timing, Weeks }
 import ./series { Repeats, Series }
 import ./wording { Filled }
@@ -84,6 +85,7 @@ pub fn read(text: Str) -> List<Request> {
 }
 
 fn rows_of(text: Str) -> List<Row> {
+  ditto_marks.check(text)
   options = csv.RecordOptions {
     allow_missing: ["may_move_weeks", "repeats", "masses"],
     trim_cells: true,

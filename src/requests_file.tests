@@ -174,3 +174,50 @@ test "wherever ditto marks are, each row is read or a line that has one is named
     }
   }
 }
+
+// How many requests a list has, or why it's refused. Its heading line has 12 commas, and its second
+// row begins on line 4.
+fn read_with_note(note: Str) -> Text {
+  start = "2027-01-01,Ng,Ann,Tom,2027-03-07,,,,,,10"
+  text = "{header},notes\nR1,{start},\"by\ncheck\"\nR2,{start},\"{note}\"\n"
+  "{read(text).size} requests" catch e { "{e}" }
+}
+
+test "a cell is refused only if it has a line break, a date and the heading line's commas" {
+  (gap, date, commas) = (
+    each("\n", "\r\n", "\r", " "),
+    each("2027-03-03", "†1999-12-31.", "March 3", "555-123-4567"),
+    each(11, 12, 13),
+  )
+  is_refused = gap != " " and (date == "2027-03-03" or date == "†1999-12-31.") and commas >= 12
+  expect read_with_note("Paid{",".repeat(commas)}{gap}{date}")
+    == if is_refused { "{ditto_marks.SwallowedRow { line: 4 }}" } else { "2 requests" }
+}
+
+test "a row's ordinary cells don't add up to a swallowed row" {
+  row = "R1,2027-01-01,Ng,Ann,\"{"Tom, ".repeat(12)}Sue\",2027-03-07,,,,,,10,\"\n2027-01-04\n\""
+  expect read("{header},notes\n{row}\n").size == 1
+}
+
+test "a row with ditto marks is named, whatever the next line has" {
+  next = each(
+    `R2,2027-01-01,",",",2027-03-08,,,,,,`,
+    `R2,2027-01-01,Ng,Ann,",2027-03-08,,,,,,`,
+    `R2,2027-01-01,Ng,Ann,"Tom Ng, deceased",2027-03-08,,,,,,`,
+  )
+  expect read_row(
+    "R1,2027-01-01,Ng,\",Tom,2027-03-07,,,,,,\n{next}"
+  ) fails ditto_marks.SwallowedRow { line: 2 }
+}
+
+test "ditto marks don't let the heading line swallow a row" {
+  expect read(
+    "{header},\"\nR1,2027-01-01,Ng,Ann,Tom,2027-03-07,,,,,,,\"\n"
+  ) fails ditto_marks.SwallowedRow { line: 1 }
+}
+
+test "the search for ditto marks doesn't hide an earlier mistake behind a stray quote" {
+  expect read_row(
+    "R1,2027-01-01,Ng,Ann,Tom,March,,,,,,\nR2,2027-01-01,Ng,A\"n,Tom,2027-03-07,,,,,,"
+  ) fails csv.RecordError { column: "date", line: 2, .. }
+}
