@@ -759,6 +759,53 @@ test "ditto marks in an ignored column are refused with their line" with scenari
   with_typed(lent, ",notes", rows, () => expect_refused(ditto_marks_on(4)))
 }
 
+// `weekly` and `changes` are added to a schedule whose Masses are all at St. Mary.
+fn at_st_mary(weekly: Str, changes: Str) -> Text {
+  lent.replace(`"time"`, `"place": "St. Mary", "time"`).replace("}]},", "}{weekly}], {changes}},")
+}
+
+const easter_requests = """
+  R1,2027-01-04,Murphy,Kate Murphy,John Murphy,2027-03-28,10:00,,,,,10
+  R2,2027-01-05,Rossi,Gina Rossi,Paolo Rossi,2027-03-28,10:00,,,,,10
+
+  """
+
+test "a special Mass needs a place if the weekly Mass at its hour has one" with scenarios {
+  detail = each(`"popular": true`, `"reserved_for": "The people of the parish"`)
+  parish = at_st_mary("", `"special": [{"date": "2027-03-28", "time": "10:00", ` + detail + "}]")
+  with_typed(
+    parish,
+    "",
+    easter_requests,
+    () => expect_refused(
+      "parish.json: the special Mass on 2027-03-28 needs a place, since the weekly Mass at that time has one"
+    ),
+  )
+}
+
+test "other special Masses need no place" with scenarios {
+  parish = at_st_mary(
+    `, {"days": ["sunday"], "time": "10:00"}`,
+    `"special": [{"date": "2027-03-26", "time": "08:00"}, {"date": "2027-03-28", "time": "06:00"}, `
+      + `{"date": "2027-03-28", "time": "10:00", "reserved_for": "The people of the parish"}], `
+      + `"canceled": [{"date": "2027-03-26"}]`,
+  )
+  with_typed(parish, "", easter_requests.lines()[0], () => {
+    expect output_of("bulletin p --from 2027-03-26 --through 2027-03-28") == """
+      DRAFT: 1 new decision may change until you run `intentions record`.
+
+      Friday, March 26, 2027
+         8:00 AM  (open)
+
+      Sunday, March 28, 2027
+         6:00 AM  (open)
+        10:00 AM  The people of the parish
+        10:00 AM  [St. Mary] John Murphy
+
+      """
+  })
+}
+
 type Day = Int where 5 <= it <= 10
 type Wish = anniversary | fixed | flexible
 data Arrival { is_murphy: Bool, day: Day, wish: Wish, may_share: Bool, may_forward: Bool }
