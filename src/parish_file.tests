@@ -206,3 +206,20 @@ test "how each place was typed changes no Mass" (seed: u32) {
 
   expect typed.plain_masses() == pattern.plain_masses()
 }
+
+test "a special Mass with no place never adds a Mass to an hour that has one" (seed: u32) {
+  var rng = random.new(seed)
+  for _ in 0..10 {
+    var pattern = random_pattern(edit rng)
+    for edit each in pattern.special { each.place = retyped(edit rng, "") }
+    before = Pattern { ..pattern, special: [] }.plain_masses() else continue
+    after = pattern.plain_masses() else continue
+    for held in before {
+      expect count_at_the_hour_of(held.slot, after) == count_at_the_hour_of(held.slot, before)
+    }
+  }
+}
+
+fn count_at_the_hour_of(at: Slot, masses: [Mass]) -> Int {
+  masses.count(each => each.slot.date == at.date and each.slot.time == at.time)
+}
