@@ -56,6 +56,7 @@ None.
   shape of an apostrophe or a hyphen. So "Mc Donald" is "McDonald", but "Nunez" isn't "Núñez".
 - The schedule's places are compared in the same way. A promise keeps its place as it was spelled
   then, so respelling a place breaks the promises there.
+- A place with only spaces or invisible characters is no place.
 - A celebrated Mass counts toward a share if it's marked popular now, whatever it was on its day. A
   family that is at or over its share gets no further popular Mass in that period.
 - If a change to the schedule, the policy or a request breaks a promise, the book is refused until

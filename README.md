@@ -46,7 +46,9 @@ See [the example](example/parish.json). Dates are written as 2027-03-07, and tim
 | `policy.sharing` | The `days` on which a Mass may have up to `max_intentions`. Without it, no Mass is shared |
 
 A Mass may also be `popular`, have a `place`, or be `reserved_for` an intention of the parish's own.
-A blank `reserved_for` is refused, and so is a `through` that comes before its `from`.
+A blank `reserved_for` is refused, and so is a `through` that comes before its `from`. So is a special
+Mass with no `place` if, after cancellations, there are weekly Masses at its date and time and all
+of them name a place.
 
 Make the schedule cover the whole period of the family limit: through December 31, say, for a limit
 by the year. An anniversary beyond the schedule holds no share, so its family's ordinary requests

@@ -48,12 +48,18 @@ data Cancellation { date: Date, time: TimeOfDay? = none, place: Text? = none }
 data PolicyEntry { family_limit: LimitEntry, sharing: Sharing? = none }
 data LimitEntry { popular_masses: Size, per: Period, exceptions: Map<Text, Size> = Map() }
 
-pub type Mistake = outside_schedule(Date) | cancels_nothing(Date) | repeated_family(Text)
+pub type Mistake =
+  | outside_schedule(Date)
+  | needs_place(Date)
+  | cancels_nothing(Date)
+  | repeated_family(Text)
 
 pub Mistake is Shown {
   fn text(self) -> Text {
     match self {
       :outside_schedule(date) => "the special Mass on {date} is outside the schedule's dates"
+      :needs_place(date) =>
+        "the special Mass on {date} needs a place, since the weekly Mass at that time has one"
       :cancels_nothing(date) => "the cancellation on {date} matches no weekly Mass"
       :repeated_family(name) => "the family {name} has two exceptions"
     }
@@ -98,6 +104,13 @@ fn Special.to_mass(self) -> Mass {
   }
 }
 
+// With no place, it would replace none of the weekly Masses at its hour, and so pass for another.
+fn Special.needs_place(self, weekly: [Mass]) -> Bool {
+  if not names.key(@place).is_empty() { return false }
+  beside = weekly.filter(mass => mass.slot.date == @date and mass.slot.time == @time)
+  not beside.is_empty() and beside.all(mass => not names.key(mass.slot.place).is_empty())
+}
+
 fn Pattern.expand(self) -> Schedule {
   var masses = @weekly_masses()
 
@@ -112,12 +125,14 @@ fn Pattern.expand(self) -> Schedule {
     if not @from <= special.date <= @through { fail Mistake.outside_schedule(special.date) }
   }
 
+  masses.retain(mass => not @canceled.any(cancellation => cancellation.covers(mass.slot)))
+  for special in @special {
+    if special.needs_place(masses) { fail Mistake.needs_place(special.date) }
+  }
+
   specials = @special.map(special => special.to_mass())
   replaced = Set.of(specials.map(special => special.slot.key()))
-  masses.retain(
-    mass => not @canceled.any(cancellation => cancellation.covers(mass.slot))
-      and not replaced.has(mass.slot.key())
-  )
+  masses.retain(mass => not replaced.has(mass.slot.key()))
   Schedule { through: @through, masses: masses + specials }
 }
 

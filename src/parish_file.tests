@@ -55,6 +55,13 @@ test "a special Mass replaces a weekly one whose place was typed another way" {
   expect read(file_with(pattern)).schedule.masses.map(mass => mass.reserved_for) == ["Confirmation"]
 }
 
+test "a special Mass needs a place even if another one replaces the weekly Mass" {
+  pattern = `"weekly": [{"days": ["sunday"], "time": "08:00", "place": "Chapel"}], "special": [`
+    + `{"date": "2027-03-07", "time": "08:00", "place": "Chapel"}, `
+    + `{"date": "2027-03-07", "time": "08:00"}]`
+  expect read(file_with(pattern)) fails Mistake.needs_place(march(7))
+}
+
 test "a date that can't be meant is refused" {
   expect masses_with(`"canceled": [{"date": "2027-03-02"}]`) fails Mistake.cancels_nothing(march(2))
   expect masses_with(
@@ -161,7 +168,7 @@ test "each Mass of a pattern is scheduled once, as popular or reserved as it was
   seed: u32,
 ) {
   var rng = random.new(seed), slots = List<Slot>()
-  pattern = random_pattern(edit rng)
+  var pattern = random_pattern(edit rng)
   for date in shifted(pattern.from, -1).through(shifted(pattern.through, 1)) {
     for hour in 8..=10 {
       for place in ["", "Chapel", "Hall"] { slots.push(Slot { date, time: oclock(hour), place }) }
@@ -172,6 +179,17 @@ test "each Mass of a pattern is scheduled once, as popular or reserved as it was
   if pattern.canceled.first_where(each => not held.any(at => each.names(at))) is some(mistyped) {
     expect pattern.expand() fails Mistake.cancels_nothing(mistyped.date)
     return
+  }
+
+  // The office gives each special Mass a place once it's told to.
+  left = held.filter(at => not pattern.canceled.any(each => each.names(at)))
+  for i, special in copy pattern.special {
+    places =
+      left.filter(at => (at.date, at.time) == (special.date, special.time)).map(at => at.place)
+    if special.place == "" and not places.is_empty() and not places.has("") {
+      expect pattern.expand() fails Mistake.needs_place(special.date)
+      pattern.special[i].place = "Hall"
+    }
   }
 
   masses = pattern.expand().masses
