@@ -806,6 +806,24 @@ test "other special Masses need no place" with scenarios {
   })
 }
 
+test "a series under the headings Repeats and Masses is refused" with scenarios {
+  row = "R1,2027-01-04,Murphy,Kate Murphy,John Murphy,2027-03-01,,,,,,30,weekly,3\n"
+  with_typed(lent, ",Repeats,Masses", row, () => {
+    expect_refused(`requests.csv: the heading "Repeats" must be spelled repeats`)
+  })
+}
+
+test "weeks under the heading May Move Weeks are refused" with scenarios {
+  rows = """
+    R1,2027-01-04,Nguyen,Lan Nguyen,Minh Nguyen,2027-03-07,10:00,yes,,,,10,
+    R2,2027-01-05,Rossi,Gina Rossi,Paolo Rossi,2027-03-07,10:00,,,,yes,10,1
+
+    """
+  with_typed(lent, ",May Move Weeks", rows, () => {
+    expect_refused(`requests.csv: the heading "May Move Weeks" must be spelled may_move_weeks`)
+  })
+}
+
 type Day = Int where 5 <= it <= 10
 type Wish = anniversary | fixed | flexible
 data Arrival { is_murphy: Bool, day: Day, wish: Wish, may_share: Bool, may_forward: Bool }
