@@ -221,3 +221,36 @@ test "the search for ditto marks doesn't hide an earlier mistake behind a stray 
     "R1,2027-01-01,Ng,Ann,Tom,March,,,,,,\nR2,2027-01-01,Ng,A\"n,Tom,2027-03-07,,,,,,"
   ) fails csv.RecordError { column: "date", line: 2, .. }
 }
+
+// The heading in any case, with any spaces, hyphens or underscores, or with a pasted mark.
+fn retyped(edit rng: Rng, heading: Str) -> Text {
+  gaps = ["_", "", " ", "-", " - ", "\u{a0}", "\u{2013}", "\u{200e}"]
+  var typed = ""
+  for letter in heading.chars {
+    if letter != '_' {
+      typed.push_char(if rng.below(8) == 0 { letter.upper_ascii() } else { letter })
+    }
+
+    if letter == '_' or rng.below(8) == 0 { typed.add(gaps[rng.below(gaps.size)]) }
+  }
+
+  typed
+}
+
+// This goes by Row's own fields, so it covers any column that may be absent in future.
+test "however a heading is typed, its column is read or the right spelling is given" (seed: u32) {
+  var rng = random.new(seed)
+  headings = csv.column_names<Row>()
+  row = "R1,2027-01-01,Ng,Ann,Tom,2027-03-07,10:00,no,0,1,yes,yes,30,monthly,3"
+  meant = read("{headings.join(",")}\n{row}\n")
+  for at, heading in headings {
+    var typed = copy headings
+    typed[at] = retyped(edit rng, heading)
+    requests = read("{typed.join(",")}\n{row}\n") catch e {
+      expect "{e}".contains(heading) and typed[at].trim() != heading
+      continue
+    }
+
+    expect requests == meant
+  }
+}
