@@ -95,3 +95,4 @@ None.
 - Several ditto marks on a line can spread a lost row over several cells. So a row's cells that both
   begin and end with a comma or a line break also count as one, for README's limit on a cell.
 - A ditto mark that runs on to a later line's quoted cell is refused with its own line.
+- An invisible character in a heading is a slip too. Of several slips, the leftmost is named.

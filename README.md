@@ -56,7 +56,9 @@ could be promised all of it before the schedule reaches the anniversary.
 
 ### requests.csv
 
-See [the example](example/requests.csv). It's UTF-8, and other columns are ignored.
+See [the example](example/requests.csv). It's UTF-8, and other columns are ignored. But if
+`repeats`, `masses` or `may_move_weeks` is absent, a heading that differs from it only in case,
+spaces, hyphens or underscores is refused, and the message gives the right spelling.
 
 | Column | What it holds |
 |-|-|

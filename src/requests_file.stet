@@ -2,6 +2,7 @@
 import csv
 import time { Date, TimeOfDay }
 import ./ditto_marks
+import ./names
 import ./request { Family, MassCount, Offering, Request, Terms, Timing, Weeks }
 import ./series { Repeats, Series }
 import ./wording { Filled }
@@ -41,6 +42,14 @@ data Row {
 }
 
 Row is csv.Csv
+
+const optional_columns: [Str] = ["may_move_weeks", "repeats", "masses"]
+
+pub data MisspelledHeading { typed: Text, meant: Text }
+
+pub MisspelledHeading is Shown {
+  fn text(self) -> Text { "the heading \"{@typed}\" must be spelled {@meant}" }
+}
 
 pub data MovableAnniversary { id: Text }
 
@@ -86,13 +95,30 @@ pub fn read(text: Str) -> List<Request> {
 
 fn rows_of(text: Str) -> List<Row> {
   ditto_marks.check(text)
-  options = csv.RecordOptions {
-    allow_missing: ["may_move_weeks", "repeats", "masses"],
+  check_headings(text)
+  csv.decode<Row>(text, ',', csv.RecordOptions {
+    allow_missing: optional_columns,
     trim_cells: true,
-  }
-
-  csv.decode<Row>(text, ',', options)
+  })
 }
+
+// An optional column whose heading has a slip would be ignored, like any column that isn't known.
+fn check_headings(text: Str) {
+  var reader = csv.reader(text, ',')
+  if not reader.next() { return }
+
+  // These are trimmed just as `trim_cells` will trim them.
+  headings = reader.row.map(cell => cell.trim_chars(ascii_set(" \t")))
+  for typed in headings {
+    for meant in optional_columns {
+      if heading_key(typed) == heading_key(meant) and not headings.has(meant) {
+        fail MisspelledHeading { typed, meant }
+      }
+    }
+  }
+}
+
+fn heading_key(heading: Str) -> Text { names.key(heading).replace("-", "").replace("_", "") }
 
 // Each cell reaches its own field, and an empty one agrees to nothing.
 spec fn Row.is_read_as(self, request: Request) -> Bool {

@@ -254,3 +254,21 @@ test "however a heading is typed, its column is read or the right spelling is gi
     expect requests == meant
   }
 }
+
+test "of several slips in the headings, the leftmost is named, even if there are no rows" {
+  (headings, typed, meant) = each(
+    ("MASSES,May-Move-Weeks,Repeats", "MASSES", "masses"),
+    ("Notes,masses,maymoveweeks,Repeats", "maymoveweeks", "may_move_weeks"),
+    ("Masses,repeats_,masses", "repeats_", "repeats"),
+  )
+  expect read("\u{feff}{header},{headings}\n") fails MisspelledHeading {
+    typed: typed,
+    meant: meant,
+  }
+}
+
+test "a similar heading is ignored if it's another word, or the right one is there too" {
+  row = "R1,2027-01-01,Ng,Ann,Tom,2027-03-07,,,,,,"
+  headings = each("Repeat,Masses said", "may.move.weeks,Mass", "Repeats, repeats\t")
+  expect read("{header},{headings}\n{row},weekly,\n") == [read_row(row)]
+}
