@@ -1,4 +1,5 @@
 import random { Rng }
+import unicode
 import ./samples { asks, oclock, slot }
 
 test "a fixed request or an anniversary accepts only its date, and its time if it names one" {
@@ -49,10 +50,27 @@ const spellings: List<List<Text>> = [
   ["o", "O"],
   ["\u{e9}", "\u{c9}", "e\u{301}", "E\u{301}"],
   ["\u{f1}", "\u{d1}", "n\u{303}"],
+  ["i", "I", "\u{131}", "\u{130}", "I\u{307}", "i\u{307}"],
+  ["\u{ed}", "\u{cd}", "i\u{301}", "\u{131}\u{301}", "\u{130}\u{301}"],
+  ["\u{1ecb}", "\u{1eca}", "\u{131}\u{323}", "\u{130}\u{323}"],
+  ["z", "Z"],
+  ["\u{17c}", "\u{17b}", "z\u{307}"],
   ["b", "B"],
   ["2"],
-  ["'", "\u{2018}", "\u{2019}", "\u{2bb}", "\u{2bc}", "\u{2032}", "`", "\u{b4}"],
-  ["-", "\u{2010}", "\u{2011}", "\u{2013}", "\u{2014}"],
+  [
+    "'",
+    "\u{2018}",
+    "\u{2019}",
+    "\u{2bb}",
+    "\u{2bc}",
+    "\u{2032}",
+    "`",
+    "\u{b4}",
+    "\u{ff07}",
+    "\u{201b}",
+    "\u{2b9}",
+  ],
+  ["-", "\u{2010}", "\u{2011}", "\u{2013}", "\u{2014}", "\u{ff0d}", "\u{2212}"],
 ]
 
 const gaps: List<Text> = [
@@ -96,4 +114,16 @@ test "two names are one family exactly when they have the same letters and marks
 
     expect Family(typed_somehow(edit rng, name[..at] + name[at + 1..])) != family
   }
+}
+
+test "no letter of any alphabet makes a new family by its case or its encoding" {
+  var split = List<Text>()
+  for code in 0..u32(0x20000) {
+    char = Char.of(code) else continue
+    name = "a{char}b"
+    retyped = [unicode.upper(name), unicode.lower(name), unicode.nfd(name)]
+    if retyped.any(other => Family(other) != Family(name)) { split.push("{char}") }
+  }
+
+  expect split == []
 }
