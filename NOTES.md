@@ -23,6 +23,7 @@ None.
     those weeks.
 13. Every request that I typed is in the plan, or the list is refused with a message that leads me
     to the slip.
+14. A family gets no second share by writing its name in capitals.
 
 ## Other rules
 - After anniversaries, requests go by the date received, and then by their order in the list.
@@ -54,6 +55,9 @@ None.
   Periods follow the civil calendar, and a vigil Mass belongs to its own date.
 - Family names are one family if they differ only in case, spacing, invisible characters or the
   shape of an apostrophe or a hyphen. So "Mc Donald" is "McDonald", but "Nunez" isn't "Núñez".
+  U+FF07, U+201B and U+02B9 are among the apostrophes, and U+FF0D and U+2212 among the hyphens.
+- If two spellings of a family were each promised a share, a later Mass that is over the share is a
+  broken promise. The office releases it, or the pastor gives the family an exception.
 - The schedule's places are compared in the same way. A promise keeps its place as it was spelled
   then, so respelling a place breaks the promises there.
 - A place with only spaces or invisible characters is no place.

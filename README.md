@@ -77,6 +77,11 @@ have several lines, but the list is refused if any cell, even in an ignored colu
 break, a date such as 2027-03-03 and at least as many commas as the heading line. The message names
 the line where that row begins.
 
+Names are one family if they differ only in case, spacing, invisible characters or the shape of an
+apostrophe or a hyphen, and i, I, ı and İ count as one letter. Otherwise a family's name must be
+spelled one way, or each spelling gets a share: Nunez isn't Núñez. The same goes for the exceptions
+and the places in parish.json.
+
 With `may_move_weeks` of 2, a request for a Sunday may have that Sunday, or the one that is one or
 two weeks before or after it, and no day in between. A Saturday vigil isn't a Sunday. It works in
 the same way for any day of the week. A row can't have both this and `may_move_days` above 0, and an

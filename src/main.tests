@@ -870,6 +870,20 @@ test "a name in capitals, or with another apostrophe, gets no second share" with
   })
 }
 
+test "a second share that was promised to a name in capitals is reported, not lost" with scenarios {
+  rows = names_typed_twice.lines()[..2].join("\n")
+  with_typed(lent, "", rows.replace("YILMAZ", "Other"), () => {
+    _ = output_of("record p")
+    write_requests(rows)
+    expect run_command("plan p --today 2027-01-07")
+      == broken("R2", "its Mass is over the family's share of the popular Masses")
+    expect output_of("plan p", today: "2027-03-14").contains("Placed: 2")
+
+    write_file("p/parish.json", lent.replace("}}}", `, "exceptions": {"Yilmaz": 2}}}}`))
+    expect output_of("plan p").contains("Placed: 2")
+  })
+}
+
 type Day = Int where 5 <= it <= 10
 type Wish = anniversary | fixed | flexible
 data Arrival { is_murphy: Bool, day: Day, wish: Wish, may_share: Bool, may_forward: Bool }

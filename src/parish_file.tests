@@ -95,6 +95,15 @@ test "the policy is read, and a slip in it is refused" {
   expect read(file_with(week, text.replace(": 3", ": 0"))) fails json.Error { .. }
 }
 
+test "an exception and a place are matched whichever i they were typed with" {
+  pattern = `"weekly": [{"days": ["monday", "sunday"], "time": "08:00", "place": "Şişli"}], `
+    + `"canceled": [{"date": "2027-03-01", "place": "ŞIŞLI"}], `
+    + `"special": [{"date": "2027-03-07", "time": "08:00", "place": "ŞİŞLİ"}]`
+  parish = read(file_with(pattern, one_a_month.replace("}}", `, "exceptions": {"Yılmaz": 2}}}`)))
+  expect parish.schedule.masses == [Mass { slot: Slot { ..slot(7), place: "ŞİŞLİ" } }]
+  expect parish.policy.family_limit.share_of(Family(each("YILMAZ", "Yilmaz"))) == 2
+}
+
 fn random_place(edit rng: Rng) -> Text { ["", "Chapel", "Hall"][rng.below(3)] }
 
 fn random_reservation(edit rng: Rng) -> Filled? {
