@@ -884,6 +884,46 @@ test "a second share that was promised to a name in capitals is reported, not lo
   })
 }
 
+test "direction marks don't show in the bulletin or a letter" with scenarios {
+  rows = """
+    R1,2027-01-04,Murphy,\u{202a}Kate Murphy\u{202c},† John \u{200f} Murphy\u{200e},2027-03-01,,,,,,10,"Paid 2027-01-04,
+    by check"
+    R2,2027-01-04,Rossi,Gina Rossi,"Ada, Bea, Carlo, Dino, Elsa, Fabio, Gino,
+    Ida, Leo, Mia, Nino, Olga, Pia, and Rita Rossi",2027-03-03,,,,,,10,
+
+    """
+  with_typed(lent, ",Notes", rows, () => {
+    expect output_of("bulletin p --from 2027-03-01 --through 2027-03-01")
+      .ends_with("   8:00 AM  † John Murphy\n")
+    expect output_of("confirmations p") == """
+      DRAFT: 2 new decisions may change until you run `intentions record`.
+
+      Dear Kate Murphy,
+      Thank you for your Mass request (R1): † John Murphy
+      The Mass will be on Monday, March 1, 2027 at 8:00 AM.
+      We have noted your offering of 10.00.
+
+      ---
+
+      Dear Gina Rossi,
+      Thank you for your Mass request (R2): Ada, Bea, Carlo, Dino, Elsa, Fabio, Gino, Ida, Leo, Mia, Nino, Olga, Pia, and Rita Rossi
+      The Mass will be on Wednesday, March 3, 2027 at 8:00 AM.
+      We have noted your offering of 10.00.
+
+      """
+  })
+}
+
+test "an intention of only direction marks and spaces is refused" with scenarios {
+  row = "R1,2027-01-04,Murphy,Kate Murphy,\u{200e} \u{202c},2027-03-01,,,,,,10\n"
+  with_typed(
+    lent,
+    "",
+    row,
+    () => expect_refused("requests.csv: intention: can't be blank, on line 2"),
+  )
+}
+
 type Day = Int where 5 <= it <= 10
 type Wish = anniversary | fixed | flexible
 data Arrival { is_murphy: Bool, day: Day, wish: Wish, may_share: Bool, may_forward: Bool }
