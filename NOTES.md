@@ -100,3 +100,7 @@ None.
   begin and end with a comma or a line break also count as one, for README's limit on a cell.
 - A ditto mark that runs on to a later line's quoted cell is refused with its own line.
 - An invisible character in a heading is a slip too. Of several slips, the leftmost is named.
+- A direction mark isn't printed, but it's still part of an id, and of a promise's place, so that
+  recorded promises open. `release` needs the id as it is in requests.csv, mark and all.
+- A date, a time, a number or a "yes" with a direction mark in it is refused, with its line.
+- A report shows any other control character as U+FFFD, and a tab or a line break as a space.

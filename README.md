@@ -29,6 +29,10 @@ today or earlier, and then stands under any policy, though it still counts towar
 share. If a promise for a later Mass doesn't fit the new policy, the book is refused, and the
 message names that promise.
 
+Text pasted from a phone can hold invisible direction marks: U+061C, U+200E, U+200F, U+202A to
+U+202E, and U+2066 to U+2069. Every report is printed as if they hadn't been typed, and text that
+can't be blank is refused if it has only these and spaces.
+
 The exit code is 1 for a mistake in a file, 2 for a wrong command line or a file that can't be read
 or saved, and 3 if output was lost.
 
@@ -126,7 +130,8 @@ You can also build a `Parish` from the types in `calendar`, `policy` and `reques
 `reports.confirmation` writes one letter. Before you tell a donor anything, store
 `Book.promise_for`, and pass it back in that request's `terms.promise` from then on.
 The listings stop at `schedule.through`. `bulletin.text` says so if you ask for later days, and a
-layout of your own should too.
+layout of your own should too. The data keeps its direction marks, which
+`direction_marks.without_marks` removes.
 
 For a request that may move by 1 to 52 whole weeks, set its `terms.timing`, as in `:whole_weeks(2)`.
 One that may move by 0 is `:fixed`.

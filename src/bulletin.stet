@@ -3,7 +3,7 @@
 import time { Date }
 import ./book { Book }
 import ./calendar { Mass, Slot }
-import ./wording { clock, long_date, one_line }
+import ./wording { clock, long_date, one_line, trimmed }
 
 pub data Listing { mass: Mass, intentions: List<Text> }
 
@@ -33,7 +33,7 @@ pub fn listings(book: Book, first: Date, last: Date) -> List<Listing> {
 
   book.parish.schedule.masses
     .filter(mass => first <= mass.slot.date <= last)
-    .sorted_by(mass => (mass.slot.date, mass.slot.time, mass.slot.place[..]))
+    .sorted_by(mass => (mass.slot.date, mass.slot.time, mass.slot.visible_place()))
     .map(mass => Listing { mass, intentions: intentions.get(mass.slot) else [] })
 }
 
@@ -45,11 +45,11 @@ pub spec fn intentions_at(slot: Slot, book: Book, count: Int) -> [Text] {
 }
 
 fn Listing.line(self) -> Text {
-  place = if @mass.slot.place.is_empty() { "" } else { "[{@mass.slot.place}] " }
+  place = if @mass.slot.visible_place().is_empty() { "" } else { "[{@mass.slot.place}] " }
   offered_for = @mass.reserved_for else match @intentions.size {
     0 => "(open)"
     1 => @intentions[0]
-    else => "Shared Mass: {@intentions.join("; ")}"
+    else => "Shared Mass: {@intentions.map(trimmed).join("; ")}"
   }
 
   "  {clock(@mass.slot.time).pad_start(8)}  {one_line("{place}{offered_for}")}\n"

@@ -1,5 +1,6 @@
 // The Masses that a parish offers.
 import time { Date, TimeOfDay }
+import ./direction_marks { without_marks }
 import ./names
 
 pub table Weekday | title: Str {
@@ -33,6 +34,9 @@ pub data Slot { date: Date, time: TimeOfDay, place: Text = "" }
 
 // Two slots with the same key are one Mass, even if its place was typed in two ways.
 pub fn Slot.key(self) -> Slot { Slot { date: @date, time: @time, place: names.key(@place) } }
+
+// The place to print, and to put the Masses of one hour in order by.
+pub fn Slot.visible_place(self) -> Text { without_marks(@place) }
 
 // A Mass counts as celebrated from the start of its day.
 pub fn Slot.is_celebrated(self, today: Date) -> Bool { @date <= today }

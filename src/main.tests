@@ -924,6 +924,23 @@ test "an intention of only direction marks and spaces is refused" with scenarios
   )
 }
 
+// As it was saved for a request whose id and place each end in a direction mark.
+const marked_promise =
+  `{"promises": {"R1\u200e": {"decision": {"mass": {"date": "2027-03-01", "time": "08:00:00", `
+    + `"place": "St. Mary\u200e"}}, "made": "2027-01-07"}}}`
+
+test "a promise whose id and place have direction marks is still kept" with scenarios {
+  parish = lent.replace(`"time"`, "\"place\": \"St. Mary\u{200e}\", \"time\"")
+  row = "R1\u{200e},2027-01-04,Murphy,Kate Murphy,John Murphy,2027-03-01,,,,,,10\n"
+  with_typed(parish, "", row, () => {
+    write_file("p/promises.json", marked_promise)
+    expect output_of("plan p")
+      == "Waiting: 0\n\nForwarded: 0\n\nPlaced: 1\n"
+        + "  R1: John Murphy, from Kate Murphy\n    Monday, March 1, 2027 at 8:00 AM, St. Mary\n"
+    expect output_of("record p") == "Recorded 0 new decisions.\n"
+  })
+}
+
 type Day = Int where 5 <= it <= 10
 type Wish = anniversary | fixed | flexible
 data Arrival { is_murphy: Bool, day: Day, wish: Wish, may_share: Bool, may_forward: Bool }

@@ -27,7 +27,10 @@ fn priority_order(ledger: Ledger) -> List<Size> {
 
 // The Masses that a donor would accept, best first: the nearest date, then the time that was asked
 // for, then one that isn't popular, which spares the family's share, and then the earliest.
-fn choices_for(terms: Terms, masses: [Mass]) -> List<Size> {
+// `places` has each Mass's visible place, which is too slow to work out for every request.
+fn choices_for(terms: Terms, masses: [Mass], places: [Text]) -> List<Size> {
+  require places.size == masses.size
+
   claim are_choices(result, terms, masses)
 
   var choices = List<Size>()
@@ -41,7 +44,7 @@ fn choices_for(terms: Terms, masses: [Mass]) -> List<Size> {
       terms.days_from_wish(slot.date),
       not terms.is_preferred_time(slot.time),
       masses[at].is_popular,
-      (slot.date, slot.time, slot.place[..]),
+      (slot.date, slot.time, places[at][..]),
     )
   })
 }
@@ -162,7 +165,9 @@ fn Search.new(ledger: Ledger, order: [Size]) -> Search {
 
   var turns = List<Size>.filled(order.size, 0)
   for turn, request in order { turns[request] = turn }
-  Search { choices: ledger.entries.map(entry => choices_for(entry.terms, ledger.masses)), turns }
+  places = ledger.masses.map(mass => mass.slot.visible_place())
+  choices = ledger.entries.map(entry => choices_for(entry.terms, ledger.masses, places))
+  Search { choices, turns }
 }
 
 // The requests that might give up a Mass to this one. Those that came last are asked first.

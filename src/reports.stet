@@ -4,7 +4,7 @@ import ./book { Book }
 import ./calendar { Mass, Slot }
 import ./outcome { Outcome }
 import ./request { Request, Terms }
-import ./wording { long_slot, one_line, wish }
+import ./wording { long_slot, one_line, trimmed, wish }
 
 fn is_moved(terms: Terms, slot: Slot) -> Bool {
   slot.date != terms.date or not terms.is_preferred_time(slot.time)
@@ -209,7 +209,9 @@ pub fn forwarding_list(book: Book, since: Date? = none) -> Text {
 }
 
 fn heading(request: Request) -> Text {
-  one_line("{request.id}: {request.intention}, from {request.donor}")
+  // The row's id is the cell, and a series adds a number after it.
+  id = request.id.replace(request.row_id(), trimmed(request.row_id()))
+  one_line("{id}: {trimmed(request.intention)}, from {request.donor}")
 }
 
 fn occasion(terms: Terms) -> Str {

@@ -1,14 +1,20 @@
 // How dates, times and people's own text appear in the reports.
 import printf
 import time { Date, TimeOfDay }
-import unicode
 import ./calendar { Slot, weekday_of }
+import ./direction_marks { is_mark, without_marks }
 import ./request { Terms }
 
-pub type Filled = Text where not unicode.trim(it).is_empty(), "can't be blank"
+pub type Filled = Text
+  where it.chars.any(char => not char.is_space() and not is_mark(char)), "can't be blank"
 
 // Text from a web form may hold line breaks, which could pass for another line of a report.
-pub fn one_line(text: Str) -> Text { printf.replace_control_chars(text.words().list().join(" ")) }
+pub fn one_line(text: Str) -> Text {
+  printf.replace_control_chars(without_marks(text).words().list().join(" "))
+}
+
+// A cell of the request list, without the spaces that a direction mark kept from being trimmed.
+pub fn trimmed(cell: Str) -> Text { without_marks(cell).trim_chars(ascii_set(" \t")) }
 
 pub fn long_date(date: Date) -> Text {
   "{weekday_of(date).title}, {time.month_names[date.month - 1]} {date.day}, {date.year}"
@@ -19,7 +25,7 @@ pub fn clock(at: TimeOfDay) -> Text {
 }
 
 pub fn long_slot(slot: Slot) -> Text {
-  place = if slot.place.is_empty() { "" } else { ", {one_line(slot.place)}" }
+  place = if slot.visible_place().is_empty() { "" } else { ", {one_line(slot.place)}" }
   "{long_date(slot.date)} at {clock(slot.time)}{place}"
 }
 
