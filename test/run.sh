@@ -84,6 +84,18 @@ expect "entries for weeks" "$requests" "$(grep -c '^  R' overview)"
 grep 'moved from' overview > moved
 expect "moves to another day of the week" 0 "$(grep -cv '^ *\([A-Za-z]*,\) .* moved from \1' moved)"
 
+# The same rows with ditto marks for the last two donors.
+mkdir ditto
+cp first.json ditto/parish.json
+awk -F, -v OFS=, -v line="$requests" 'NR >= line { $4 = "\"" } { print }' \
+  parish/requests.csv > ditto/requests.csv
+
+status=0
+run record ditto > printed 2> refusal || status=$?
+expect "exit code for ditto marks" 1 "$status"
+expect "messages that name their line" 1 "$(grep -c "line $requests .*Ditto marks" refusal)"
+expect "output for ditto marks" "" "$(cat printed)"
+
 # The first 400 rows again, each as a series of 120 Masses.
 series=${SERIES:-400}
 rm parish/promises.json
