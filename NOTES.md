@@ -1,7 +1,8 @@
 # Notes
 
 ## Open questions about the spec
-None.
+- Should direction marks be ignored in reading too? The ticket asks only about what is printed. So a
+  date with one is refused, and an id with one prints as R1 but isn't R1 to `release`.
 
 ## Rules that must always hold
 1. My request is placed once, forwarded, or shown as waiting. It is never lost or doubled.

@@ -50,9 +50,9 @@ See [the example](example/parish.json). Dates are written as 2027-03-07, and tim
 | `policy.sharing` | The `days` on which a Mass may have up to `max_intentions`. Without it, no Mass is shared |
 
 A Mass may also be `popular`, have a `place`, or be `reserved_for` an intention of the parish's own.
-A blank `reserved_for` is refused, and so is a `through` that comes before its `from`. So is a special
-Mass with no `place` if, after cancellations, there are weekly Masses at its date and time and all
-of them name a place.
+A blank `reserved_for` is refused, and so is a `through` that comes before its `from`. So is a
+special Mass with no `place` if, after cancellations, there are weekly Masses at its date and time
+and all of them name a place.
 
 Make the schedule cover the whole period of the family limit: through December 31, say, for a limit
 by the year. An anniversary beyond the schedule holds no share, so its family's ordinary requests
@@ -227,11 +227,11 @@ That the promise which is named is a broken one, and the reason that is given, a
 
 | Proved | Only tested |
 |-|-|
-| Each row of requests.csv becomes one request, or those of its series, with its dates, anniversary, days or weeks to move and consents. Its offering has no part in what the planner sees | Splitting the file into rows and cells, finding each column, reading a date, time, amount or "yes", and which mistakes are refused |
-| The policy's limit, exceptions and sharing reach the planner as they were parsed | Parsing parish.json, and turning its weekly pattern into Masses, popular and reserved ones included |
+| Each row of requests.csv becomes one request, or those of its series, with its dates, anniversary, days or weeks to move and consents. Its offering has no part in what the planner sees | Splitting the file into rows and cells, finding each column, reading a date, time, amount or "yes", and which mistakes are refused, ditto marks and slips in a heading among them |
+| The policy's limit, exceptions and sharing reach the planner as they were parsed | Parsing parish.json, and turning its weekly pattern into Masses, popular and reserved ones included, and refusing a special Mass that needs a place |
 | Each decision is recorded under its request's id, and reads back the same. A plan made with that record keeps it, recording again changes no promise, and a release takes back just one | That the commands read and save promises.json, and that `record` survives a crash or another run beside it |
 | `bulletin.listings` has each Mass of its dates once, with exactly the intentions that were placed there | The printed bulletin, its order, its line about the schedule's end, and that it names no donor or offering |
-| Each row gets one letter. With `--since`, it gets none if all its Masses were decided earlier or are Later ones. `reports.forwarded` has each forwarded request once, unless `--since` rules it out | What a letter says, the printed forwarding list and the overview |
+| Each row gets one letter. With `--since`, it gets none if all its Masses were decided earlier or are Later ones. `reports.forwarded` has each forwarded request once, unless `--since` rules it out | What a letter says, the printed forwarding list and the overview, and that direction marks change no report |
 
 The tests plan random parishes that cross months, quarters and years, follow an office through a
 season of arrivals, records, releases and new policies, and read the printed reports back. A year
