@@ -27,7 +27,8 @@ recorded before a date, and `--today` stands in for the machine's date.
 The pastor can change a policy at any time. A promised Mass counts as celebrated once its date is
 today or earlier, and then stands under any policy, though it still counts toward its family's
 share. If a promise for a later Mass doesn't fit the new policy, the book is refused, and the
-message names that promise.
+message names that promise. So it is if a change to the schedule or to a request breaks a promise.
+Undo the change, or release the promise.
 
 Text pasted from a phone can hold invisible direction marks: U+061C, U+200E, U+200F, U+202A to
 U+202E, and U+2066 to U+2069. Every report is printed as if they hadn't been typed, and text that
@@ -56,7 +57,8 @@ and all of them name a place.
 
 Make the schedule cover the whole period of the family limit: through December 31, say, for a limit
 by the year. An anniversary beyond the schedule holds no share, so its family's ordinary requests
-could be promised all of it before the schedule reaches the anniversary.
+could be promised all of it before the schedule reaches the anniversary. To extend the schedule,
+move `through`, and leave `from` and the old rows alone.
 
 ### requests.csv
 
