@@ -1,21 +1,38 @@
-// These tests run the real command on a simulated machine, whose folder p is the example parish.
+// These tests run the real command on a simulated machine, whose folder p holds a parish.
 import server/scenarios {
   CommandResult, check_all_or_nothing, check_concurrent, read_file, run_command, write_file,
 }
 
 import ./book { Parish }
+import ./command/parishes {
+  Canceled, Settings, Sharing, Special, Weekly, every_weekday, popular_sunday,
+}
+
 import ./parish_file
 import ./random_parishes { shifted }
 import ./requests_file
 import ./samples { march }
 
-const settings: Str = embed "../example/parish.json"
-const requests: Str = embed "../example/requests.csv"
+const example_settings: Str = embed "../example/parish.json"
+const example_requests: Str = embed "../example/requests.csv"
 
-fn with_example(scene: fn()) {
+// The heading line of a list that has only the columns that can't be absent.
+const columns = "id,received,family,donor,intention,date,time,anniversary,may_move_days,may_share,may_forward,offering"
+
+fn with_files(settings: Str, requests: Str, scene: fn()) {
   files = [("p/parish.json", settings), ("p/requests.csv", requests)]
   scenarios.run(main, autostart: false, files: files.map(x => (x.0, x.1.bytes)), scene)
 }
+
+fn with_example(scene: fn()) { with_files(example_settings, example_requests, scene) }
+
+fn with_parish(settings: Settings, requests: Str, scene: fn()) {
+  with_files(settings.to_json(), requests, scene)
+}
+
+fn write_settings(settings: Settings) { write_file("p/parish.json", settings.to_json()) }
+
+fn write_requests(requests: Str) { write_file("p/requests.csv", requests) }
 
 fn output_of(command: Str, today: Str = "2027-01-07") -> Text {
   result = run_command("{command} --today {today}")
@@ -25,6 +42,14 @@ fn output_of(command: Str, today: Str = "2027-01-07") -> Text {
 
 fn refusal(message: Str, exit_code: u8 = 1) -> CommandResult {
   CommandResult { exit_code, stderr: "intentions: {message}\n" }
+}
+
+fn refusal_with_hint(problem: Str) -> CommandResult {
+  refusal("{problem}. Undo the change, or take the promise back with `intentions release`")
+}
+
+fn broken(id: Str, why: Str) -> CommandResult {
+  refusal_with_hint("the promise to request {id} can't be kept: {why}")
 }
 
 test "each report is printed" with scenarios {
@@ -47,7 +72,7 @@ test "each report is printed" with scenarios {
 
 test "with no --today, the clock says which dates have passed" with scenarios {
   with_example(() => {
-    write_file("p/requests.csv", requests.replace("2027-03-13", "1960-03-13"))
+    write_requests(example_requests.replace("2027-03-13", "1960-03-13"))
     expect run_command("plan p").stdout.contains("March 13, 1960: the date has passed")
   })
 }
@@ -57,11 +82,11 @@ test "a mistake is reported with its file" with scenarios {
     expect run_command("plan q") == refusal("q/parish.json: no such file or folder", 2)
     expect run_command("bulletin p --from 2027-03-07 --through 2027-03-06").exit_code == 2
 
-    write_file("p/requests.csv", requests.replace("R2", "R1"))
+    write_requests(example_requests.replace("R2", "R1"))
     expect run_command("plan p") == refusal("two requests have the id R1")
-    write_file("p/requests.csv", requests.replace("Rossi,Gina", ",Gina"))
+    write_requests(example_requests.replace("Rossi,Gina", ",Gina"))
     expect run_command("plan p") == refusal("requests.csv: family: can't be blank, on line 6")
-    write_file("p/parish.json", settings.replace("month", "week"))
+    write_file("p/parish.json", example_settings.replace("month", "week"))
     expect run_command("plan p")
       == refusal(`parish.json: "policy.family_limit.per": must be month, quarter or year`)
   })
@@ -84,7 +109,7 @@ test "a report is a draft until its decisions are recorded" with scenarios {
 test "a recorded Mass is kept, and --since shows only what is new" with scenarios {
   with_example(() => {
     _ = output_of("record p")
-    write_file("p/requests.csv", requests + anniversary_on_the_8th)
+    write_requests(example_requests + anniversary_on_the_8th)
     expect output_of("record p", today: "2027-01-08") == "Recorded 1 new decision.\n"
     expect output_of(the_8th, today: "2027-06-01").contains("John Murphy")
     expect output_of("forwarding p --since 2027-01-08")
@@ -96,11 +121,8 @@ test "a recorded Mass is kept, and --since shows only what is new" with scenario
 test "a canceled Mass stops the book until its promise is released" with scenarios {
   with_example(() => {
     _ = output_of("record p")
-    write_file("p/parish.json", settings.replace("2027-03-26", "2027-03-08"))
-    expect run_command("record p") == refusal(
-      "the promise to request R1 can't be kept: its Mass is no longer in the schedule. "
-        + "Undo the change, or take the promise back with `intentions release`"
-    )
+    write_file("p/parish.json", example_settings.replace("2027-03-26", "2027-03-08"))
+    expect run_command("record p") == broken("R1", "its Mass is no longer in the schedule")
     expect output_of("release p R1") == "Released the promise to request R1.\n"
     expect run_command("release p R1") == refusal("request R1 has no promise")
     expect output_of("plan p")
@@ -112,7 +134,7 @@ test "a deleted row or a damaged record loses no promise" with scenarios {
   with_example(() => {
     _ = output_of("record p")
     saved = read_file("p/promises.json")
-    write_file("p/requests.csv", requests.replace("R2", "R9"))
+    write_requests(example_requests.replace("R2", "R9"))
     expect run_command("record p").stderr
       .contains("request R2 has a promise, but isn't in requests.csv")
     expect read_file("p/promises.json") == saved
@@ -126,29 +148,18 @@ test "a deleted row or a damaged record loses no promise" with scenarios {
   })
 }
 
-// A parish with a Mass on Wednesdays and a popular one on Sundays, through June.
-fn small_settings(popular_masses: Int, has_sharing: Bool) -> Text {
-  `{"schedule": {"from": "2027-01-01", "through": "2027-06-30", "weekly": [`
-    + `{"days": ["wednesday"], "time": "08:00"},`
-    + `{"days": ["sunday"], "time": "10:00", "popular": true}]}, "policy": {`
-    + (if has_sharing { `"sharing": {"max_intentions": 3, "days": ["wednesday"]}, ` } else { "" })
-    + `"family_limit": {"per": "year", "popular_masses": `
-    + "{popular_masses}}}}"
-}
-
-fn with_small_parish(rows: Str, scene: fn()) {
-  with_example(() => {
-    write_file("p/parish.json", small_settings(2, has_sharing: true))
-    write_requests(rows)
-    scene()
-  })
-}
-
-fn write_requests(rows: Str) {
-  write_file("p/requests.csv", "{requests.lines()[0]}\n{rows}")
+// A Mass on Wednesdays, which may be shared, and a popular one on Sundays, through June.
+const half_year = Settings {
+  from: "2027-01-01",
+  through: "2027-06-30",
+  weekly: [Weekly { days: ["wednesday"], time: "08:00" }, popular_sunday],
+  popular_masses: 2,
+  per: "year",
+  sharing: Sharing { max_intentions: 3, days: ["wednesday"] },
 }
 
 const january = """
+  {columns}
   R1,2027-01-04,Murphy,Kate Murphy,John Murphy,2027-01-17,,,,,,
   R2,2027-01-04,Murphy,Kate Murphy,Nora Murphy,2027-01-10,,,,,,
   R3,2027-01-04,Rossi,Gina Rossi,Paolo Rossi,2027-01-13,,,,yes,,
@@ -158,7 +169,7 @@ const january = """
 
 // The Murphys are promised two popular Masses, and the other two families a shared one.
 fn with_january_promised(scene: fn()) {
-  with_small_parish(january, () => {
+  with_parish(half_year, january, () => {
     expect output_of("record p") == "Recorded 4 new decisions.\n"
     scene()
   })
@@ -166,7 +177,7 @@ fn with_january_promised(scene: fn()) {
 
 test "a stricter policy leaves celebrated Masses in the plan, and counts them" with scenarios {
   with_january_promised(() => {
-    write_file("p/parish.json", small_settings(1, has_sharing: false))
+    write_settings(Settings { ..half_year, popular_masses: 1, sharing: none })
     write_requests(
       january + """
         R5,2027-01-25,Murphy,Sean Murphy,Liam Murphy,2027-02-07,,yes,,,,
@@ -208,7 +219,7 @@ test "a stricter policy leaves celebrated Masses in the plan, and counts them" w
 test "a stricter policy changes no bulletin or letter of a Mass today or earlier" with scenarios {
   with_january_promised(() => {
     letters = output_of("confirmations p", today: "2027-01-17")
-    write_file("p/parish.json", small_settings(1, has_sharing: false))
+    write_settings(Settings { ..half_year, popular_masses: 1, sharing: none })
     expect output_of("confirmations p", today: "2027-01-17") == letters
     expect output_of("bulletin p --from 2027-01-10 --through 2027-01-17", today: "2027-01-17")
       == """
@@ -225,16 +236,9 @@ test "a stricter policy changes no bulletin or letter of a Mass today or earlier
   })
 }
 
-fn broken(id: Str, why: Str) -> CommandResult {
-  refusal(
-    "the promise to request {id} can't be kept: {why}. "
-      + "Undo the change, or take the promise back with `intentions release`"
-  )
-}
-
 test "a stricter policy is refused over the promise that is still to come" with scenarios {
   with_january_promised(() => {
-    write_file("p/parish.json", small_settings(1, has_sharing: true))
+    write_settings(Settings { ..half_year, popular_masses: 1 })
     expect run_command("plan p --today 2027-01-16")
       == broken("R1", "its Mass is over the family's share of the popular Masses")
 
@@ -253,7 +257,7 @@ test "a celebrated Mass is still shared only if every donor agreed" with scenari
 }
 
 test "a bulletin that runs past the schedule says where that ends" with scenarios {
-  with_small_parish("", () => {
+  with_parish(half_year, "{columns}\n", () => {
     last_mass = "Wednesday, June 30, 2027\n   8:00 AM  (open)\n"
     ending = "\nThe schedule ends on 2027-06-30, so later days aren't listed.\n"
     expect output_of("bulletin p --from 2027-06-28 --through 2027-06-30", today: "2027-06-20")
@@ -267,12 +271,13 @@ test "a bulletin that runs past the schedule says where that ends" with scenario
 
 test "a request whose last date is today isn't told that the date has passed" with scenarios {
   rows = """
+    {columns}
     R1,2027-02-07,Nguyen,Lan Nguyen,Minh Nguyen,2027-02-07,,,,,yes,
     R2,2027-02-07,Rossi,Gina Rossi,Paolo Rossi,2027-02-03,,,4,,,
     R3,2027-02-07,Okafor,Ada Okafor,Ben Okafor,2027-02-03,,,3,,,
 
     """
-  with_small_parish(rows, () => {
+  with_parish(half_year, rows, () => {
     expect output_of("plan p", today: "2027-02-07") == """
       Waiting: 3
         R1: Minh Nguyen, from Lan Nguyen
@@ -296,11 +301,12 @@ test "a request whose last date is today isn't told that the date has passed" wi
 
 test "a request isn't told that there is no Mass at its date when today has one" with scenarios {
   rows = """
+    {columns}
     R1,2027-02-07,Nguyen,Lan Nguyen,Minh Nguyen,2027-02-07,,,1,,yes,
     R2,2027-02-07,Rossi,Gina Rossi,Paolo Rossi,2027-02-08,,,,,,
 
     """
-  with_small_parish(rows, () => {
+  with_parish(half_year, rows, () => {
     expect output_of("plan p", today: "2027-02-07") == """
       Waiting: 2
         R1: Minh Nguyen, from Lan Nguyen
@@ -316,33 +322,19 @@ test "a request isn't told that there is no Mass at its date when today has one"
   })
 }
 
-// A parish with a Mass each weekday and a popular one on Sundays, from 2027 to the end of this
-// year.
-fn write_schedule_through(year: Int) {
-  write_file(
-    "p/parish.json",
-    `{"schedule": {"from": "2027-01-01", "through": "`
-      + "{year}"
-      + `-12-31", "weekly": [`
-      + `{"days": ["monday", "tuesday", "wednesday", "thursday", "friday"], "time": "08:00"},`
-      + `{"days": ["sunday"], "time": "10:00", "popular": true}]},`
-      + `"policy": {"family_limit": {"popular_masses": 2, "per": "year"}}}`,
-  )
+// All of 2027, in which a family may have two of the Sundays.
+const whole_year = Settings {
+  from: "2027-01-01",
+  through: "2027-12-31",
+  weekly: [every_weekday, popular_sunday],
+  popular_masses: 2,
+  per: "year",
 }
 
-fn write_series(rows: Str) {
-  write_file("p/requests.csv", "{requests.lines()[0]},repeats,masses\n{rows}")
-}
-
-fn with_series(rows: Str, scene: fn()) {
-  with_example(() => {
-    write_schedule_through(2027)
-    write_series(rows)
-    scene()
-  })
-}
+const series_columns = "{columns},repeats,masses"
 
 const three_series = """
+  {series_columns}
   R1,2027-01-06,Murphy,Kate Murphy,John Murphy,2027-03-07,10:00,yes,,,,30,yearly,3
   R2,2027-01-04,Rossi,Gina Rossi,Paolo Rossi,2027-01-31,10:00,,,,,,monthly,4
   R3,2027-01-05,Okafor,Ada Okafor,Ben Okafor,2027-02-21,10:00,,,,yes,50.03,weekly,5
@@ -350,7 +342,7 @@ const three_series = """
   """
 
 test "the plan lists the later Masses that are beyond the schedule last" with scenarios {
-  with_series(three_series, () => {
+  with_parish(whole_year, three_series, () => {
     expect output_of("plan p") == """
       DRAFT: 10 new decisions may change until you run `intentions record`.
 
@@ -391,7 +383,7 @@ test "the plan lists the later Masses that are beyond the schedule last" with sc
 }
 
 test "each Mass of a series is decided by itself, and forwarded with its own part" with scenarios {
-  with_series(three_series, () => {
+  with_parish(whole_year, three_series, () => {
     expect output_of("record p") == "Recorded 10 new decisions.\n"
     expect output_of("forwarding p", today: "2027-01-08") == """
       3 requests to send elsewhere
@@ -419,15 +411,14 @@ test "each Mass of a series is decided by itself, and forwarded with its own par
 }
 
 test "a later Mass is placed once the schedule reaches it, and only that is news" with scenarios {
-  with_series(three_series, () => {
+  with_parish(whole_year, three_series, () => {
     _ = output_of("record p")
     expect output_of("confirmations p --since 2027-12-01", today: "2027-12-01")
       == "There are no letters.\n"
 
-    write_schedule_through(2028)
-    write_series(
-      "R4,2027-11-20,Nguyen,Lan Nguyen,Minh Nguyen,2028-03-07,,yes,,,,10,,\n{three_series}"
-    )
+    write_settings(Settings { ..whole_year, through: "2028-12-31" })
+    first_row = "R4,2027-11-20,Nguyen,Lan Nguyen,Minh Nguyen,2028-03-07,,yes,,,,10,,"
+    write_requests(([series_columns, first_row] + three_series.lines()[1..]).join("\n"))
     expect output_of("confirmations p --since 2027-12-01", today: "2027-12-01") == """
       DRAFT: 1 new decision may change until you run `intentions record`.
 
@@ -451,6 +442,7 @@ test "a later Mass is placed once the schedule reaches it, and only that is news
 
 test "a series gets one letter, with a line for each Mass" with scenarios {
   rows = """
+    {series_columns}
     R1,2027-01-04,Rossi,Gina Rossi,Paolo Rossi,2027-02-06,,,1,,,30,monthly,3
     R2,2027-01-18,Murphy,Kate Murphy,Nora Murphy,2028-02-29,,yes,,,,,yearly,2
     R3,2027-01-04,Okafor,Ada Okafor,Ben Okafor,2027-01-12,,yes,,,,20,yearly,2
@@ -460,7 +452,7 @@ test "a series gets one letter, with a line for each Mass" with scenarios {
     + `{"mass": {"date": "2027-02-07", "time": "10:00:00", "place": ""}}},`
     + `"R3": {"made": "2027-01-05", "decision": `
     + `{"mass": {"date": "2027-01-12", "time": "08:00:00", "place": ""}}}}}`
-  with_series(rows, () => {
+  with_parish(whole_year, rows, () => {
     write_file("p/promises.json", promises)
     expect output_of("confirmations p --since 2027-01-07", today: "2027-01-20") == """
       DRAFT: 2 new decisions may change until you run `intentions record`.
@@ -484,58 +476,45 @@ test "a series gets one letter, with a line for each Mass" with scenarios {
 }
 
 test "a series can grow, but can't be shortened past a promise until it's released" with scenarios {
-  with_series(three_series.replace("monthly,4", ","), () => {
+  with_parish(whole_year, three_series.replace("monthly,4", ","), () => {
     expect output_of("record p") == "Recorded 7 new decisions.\n"
-    write_series(three_series.replace("monthly,4", "monthly,3"))
+    write_requests(three_series.replace("monthly,4", "monthly,3"))
     expect output_of("record p") == "Recorded 1 new decision.\n"
-    write_series(three_series)
+    write_requests(three_series)
     expect output_of("record p") == "Recorded 1 new decision.\n"
 
     // R2 was received first, but R3/2 was promised February 28 before R2 became a series.
     expect output_of("plan p")
       .contains("Waiting for Sunday, February 28, 2027: no Mass that was asked for has room")
 
-    write_series(three_series.replace("monthly,4", "monthly,3"))
-    expect run_command("plan p --today 2027-12-01") == refusal(
-      "request R2/4 has a promise, but isn't in requests.csv. "
-        + "Undo the change, or take the promise back with `intentions release`"
-    )
+    write_requests(three_series.replace("monthly,4", "monthly,3"))
+    expect run_command("plan p --today 2027-12-01")
+      == refusal_with_hint("request R2/4 has a promise, but isn't in requests.csv")
     expect output_of("release p R2/4") == "Released the promise to request R2/4.\n"
     expect output_of("record p") == "Recorded 0 new decisions.\n"
   })
 }
 
 test "a series is refused if it may move too far, or has another row's id" with scenarios {
-  with_series("R1,2027-01-04,Rossi,Gina Rossi,Paolo Rossi,2027-02-07,,,4,yes,,,weekly,3\n", () => {
+  row = "R1,2027-01-04,Rossi,Gina Rossi,Paolo Rossi,2027-02-07,,,4,yes,,,weekly,3"
+  with_parish(whole_year, "{series_columns}\n{row}\n", () => {
     expect run_command("plan p")
       == refusal("requests.csv: request R1 is weekly, so may_move_days can't be above 3")
-    write_series(three_series.replace("R1,", "R2/4,"))
+    write_requests(three_series.replace("R1,", "R2/4,"))
     expect run_command("plan p") == refusal("two requests have the id R2/4")
   })
 }
 
-// March and April, with a Mass each weekday, and a popular vigil and Sunday Mass.
-const spring = `{"schedule": {"from": "2027-03-01", "through": "2027-04-30", "weekly": [`
-  + `{"days": ["monday", "tuesday", "wednesday", "thursday", "friday"], "time": "08:00"},`
-  + `{"days": ["saturday"], "time": "17:00", "popular": true},`
-  + `{"days": ["sunday"], "time": "10:00", "popular": true}]},`
-  + `"policy": {"family_limit": {"popular_masses": 1, "per": "month"}}}`
+const vigil = Weekly { days: ["saturday"], time: "17:00", popular: true }
 
-fn write_weeks(rows: Str) {
-  header = requests.lines()[0].replace("may_move_days", "may_move_days,may_move_weeks")
-  write_file("p/requests.csv", "{header}\n{rows}")
-}
+// With a Mass every day, a request that strays from its day of the week would find one.
+const daily = Settings { weekly: [every_weekday, vigil, popular_sunday] }
 
-fn with_weeks(rows: Str, scene: fn()) {
-  with_example(() => {
-    write_file("p/parish.json", spring)
-    write_weeks(rows)
-    scene()
-  })
-}
+const weeks_columns = "id,received,family,donor,intention,date,time,anniversary,may_move_days,may_move_weeks,may_share,may_forward,offering"
 
 test "a request for whole weeks gets a Sunday, is forwarded or waits" with scenarios {
   rows = """
+    {weeks_columns}
     R1,2027-01-06,Nguyen,Lan Nguyen,Minh Nguyen,2027-03-14,10:00,yes,,,,,10
     R2,2027-01-02,Murphy,Kate Murphy,John Murphy,2027-03-14,10:00,,,1,,,10
     R3,2027-01-03,Rossi,Gina Rossi,Paolo Rossi,2027-03-14,10:00,,7,,,,10
@@ -544,7 +523,7 @@ test "a request for whole weeks gets a Sunday, is forwarded or waits" with scena
     R6,2027-01-05,Silva,Rui Silva,Ana Silva,2027-03-14,,,,1,,,10
 
     """
-  with_weeks(rows, () => {
+  with_parish(daily, rows, () => {
     expect output_of("plan p") == """
       DRAFT: 5 new decisions may change until you run `intentions record`.
 
@@ -569,7 +548,7 @@ test "a request for whole weeks gets a Sunday, is forwarded or waits" with scena
       """
     expect output_of("record p") == "Recorded 5 new decisions.\n"
 
-    write_weeks(rows.replace("Ana Silva,2027-03-14,,,,1", "Ana Silva,2027-03-14,,,,2"))
+    write_requests(rows.replace("Ana Silva,2027-03-14,,,,1", "Ana Silva,2027-03-14,,,,2"))
     expect output_of("confirmations p --since 2027-01-08", today: "2027-01-08") == """
       DRAFT: 1 new decision may change until you run `intentions record`.
 
@@ -585,6 +564,7 @@ test "a request for whole weeks gets a Sunday, is forwarded or waits" with scena
 
 test "a request moves by weeks to make room, or to a month with a share left" with scenarios {
   rows = """
+    {weeks_columns}
     R1,2027-01-02,Murphy,Kate Murphy,John Murphy,2027-03-14,10:00,,,1,,,
     R2,2027-01-03,Rossi,Gina Rossi,Paolo Rossi,2027-03-14,10:00,,,,,,
     R3,2027-01-04,Rossi,Gina Rossi,Lucia Rossi,2027-03-21,10:00,,,2,,,
@@ -592,7 +572,7 @@ test "a request moves by weeks to make room, or to a month with a share left" wi
     R5,2027-01-06,Silva,Rui Silva,Ana Silva,2027-04-14,,,,1,,,
 
     """
-  with_weeks(rows, () => {
+  with_parish(daily, rows, () => {
     expect output_of("plan p") == """
       DRAFT: 5 new decisions may change until you run `intentions record`.
 
@@ -618,15 +598,15 @@ test "a request moves by weeks to make room, or to a month with a share left" wi
 
 test "another hour on the day comes before another week" with scenarios {
   rows = """
+    {weeks_columns}
     R1,2027-01-02,Murphy,Kate Murphy,John Murphy,2027-03-14,12:00,,,1,,,
     R2,2027-01-03,Rossi,Gina Rossi,Paolo Rossi,2027-03-14,12:00,,,1,,,
     R3,2027-01-04,Okafor,Ada Okafor,Ben Okafor,2027-03-14,12:00,,,52,,,
     R4,2027-01-05,Silva,Rui Silva,Ana Silva,2027-03-14,12:00,,2,0,,,
 
     """
-  with_weeks(rows, () => {
-    noon = `{"days": ["sunday"], "time": "12:00", "popular": true}`
-    write_file("p/parish.json", spring.replace("true}]", "true},{noon}]"))
+  noon = Weekly { ..popular_sunday, time: "12:00" }
+  with_parish(Settings { weekly: daily.weekly + [noon] }, rows, () => {
     expect output_of("plan p") == """
       DRAFT: 4 new decisions may change until you run `intentions record`.
 
@@ -650,6 +630,7 @@ test "another hour on the day comes before another week" with scenarios {
 
 test "a request for whole weeks waits by its last date" with scenarios {
   rows = """
+    {weeks_columns}
     R1,2027-03-01,Murphy,Kate Murphy,John Murphy,2027-04-04,,,,1,,yes,
     R2,2027-03-02,Rossi,Gina Rossi,Paolo Rossi,2027-04-05,,,,1,,yes,
     R3,2027-03-03,Okafor,Ada Okafor,Ben Okafor,2027-04-04,,,,2,,yes,
@@ -657,7 +638,7 @@ test "a request for whole weeks waits by its last date" with scenarios {
     R5,2027-03-05,Silva,Rui Silva,Ana Silva,2027-04-25,,,,1,,yes,
 
     """
-  with_weeks(rows, () => {
+  with_parish(daily, rows, () => {
     expect output_of("plan p", today: "2027-04-12") == """
       DRAFT: 2 new decisions may change until you run `intentions record`.
 
@@ -686,41 +667,26 @@ test "a row with both days and weeks, or with too many weeks, is refused" with s
     ("3,1", "can't have both may_move_days and may_move_weeks above 0"),
     (",53", "must have a whole number from 0 to 52 for may_move_weeks"),
   )
-  with_weeks("R1,2027-01-02,Murphy,Kate Murphy,John Murphy,2027-03-14,10:00,,{cells},,,\n", () => {
+  row = "R1,2027-01-02,Murphy,Kate Murphy,John Murphy,2027-03-14,10:00,,{cells},,,"
+  with_parish(daily, "{weeks_columns}\n{row}\n", () => {
     expect run_command("plan p") == refusal("requests.csv: request R1 {message}")
   })
 }
 
 test "a promised Monday has to be released before its row can ask for Sundays" with scenarios {
   rows = """
+    {weeks_columns}
     R1,2027-01-02,Murphy,Kate Murphy,John Murphy,2027-03-14,,,,,,,
     R2,2027-01-02,Silva,Rui Silva,Ana Silva,2027-03-14,,,7,,,,
 
     """
-  with_weeks(rows, () => {
+  with_parish(daily, rows, () => {
     _ = output_of("record p")
-    write_weeks(rows.replace(",7,,", ",,1,"))
-    expect run_command("plan p --today 2027-01-07") == refusal(
-      "the promise to request R2 can't be kept: its Mass isn't one that the request now asks for. "
-        + "Undo the change, or take the promise back with `intentions release`"
-    )
+    write_requests(rows.replace(",7,,", ",,1,"))
+    expect run_command("plan p --today 2027-01-07")
+      == broken("R2", "its Mass isn't one that the request now asks for")
     _ = output_of("release p R2")
     expect output_of("plan p").contains("Sunday, March 7, 2027 at 10:00 AM, moved from Sunday")
-  })
-}
-
-// A Mass on three weekdays and a popular one on Sundays, in March and April.
-const lent = `{"schedule": {"from": "2027-03-01", "through": "2027-04-30", "weekly": [`
-  + `{"days": ["monday", "wednesday", "friday"], "time": "08:00"},`
-  + `{"days": ["sunday"], "time": "10:00", "popular": true}]},`
-  + `"policy": {"family_limit": {"popular_masses": 1, "per": "month"}}}`
-
-// `more_headings` follow those of the example.
-fn with_typed(parish: Str, more_headings: Str, rows: Str, scene: fn()) {
-  with_example(() => {
-    write_file("p/parish.json", parish)
-    write_file("p/requests.csv", "{requests.lines()[0]}{more_headings}\n{rows}")
-    scene()
   })
 }
 
@@ -740,42 +706,42 @@ fn ditto_marks_on(line: Int) -> Text {
 
 test "ditto marks for a donor are refused with their line" with scenarios {
   rows = """
+    {columns}
     R1,2027-01-04,Murphy,Kate Murphy,John Murphy,2027-03-01,,,,,,10
     R2,2027-01-04,Murphy,",Mary Murphy,2027-03-03,,,,,,10
     R3,2027-01-04,Murphy,",Pat Murphy,2027-03-05,,,,,,10
 
     """
-  with_typed(lent, "", rows, () => expect_refused(ditto_marks_on(3)))
+  with_parish(Settings {}, rows, () => expect_refused(ditto_marks_on(3)))
 }
 
 test "ditto marks in an ignored column are refused with their line" with scenarios {
   rows = """
+    {columns},notes
     R1,2027-01-04,Murphy,Kate Murphy,John Murphy,2027-03-01,,,,,,10,cash
     R2,2027-01-04,Rossi,Gina Rossi,Paolo Rossi,2027-03-03,,,,,,10,by check
     R3,2027-01-04,Silva,Rui Silva,Ana Silva,2027-03-05,,,,,,10,"
     R4,2027-01-04,Okafor,Ada Okafor,Ben Okafor,2027-03-08,,,,,,10,"
 
     """
-  with_typed(lent, ",notes", rows, () => expect_refused(ditto_marks_on(4)))
-}
-
-// `weekly` and `changes` are added to a schedule whose Masses are all at St. Mary.
-fn at_st_mary(weekly: Str, changes: Str) -> Text {
-  lent.replace(`"time"`, `"place": "St. Mary", "time"`).replace("}]},", "}{weekly}], {changes}},")
+  with_parish(Settings {}, rows, () => expect_refused(ditto_marks_on(4)))
 }
 
 const easter_requests = """
+  {columns}
   R1,2027-01-04,Murphy,Kate Murphy,John Murphy,2027-03-28,10:00,,,,,10
   R2,2027-01-05,Rossi,Gina Rossi,Paolo Rossi,2027-03-28,10:00,,,,,10
 
   """
 
 test "a special Mass needs a place if the weekly Mass at its hour has one" with scenarios {
-  detail = each(`"popular": true`, `"reserved_for": "The people of the parish"`)
-  parish = at_st_mary("", `"special": [{"date": "2027-03-28", "time": "10:00", ` + detail + "}]")
-  with_typed(
-    parish,
-    "",
+  easter = Special { date: "2027-03-28", time: "10:00" }
+  special = each(
+    Special { ..easter, popular: true },
+    Special { ..easter, reserved_for: "The people of the parish" },
+  )
+  with_parish(
+    Settings { special: [special] }.at("St. Mary"),
     easter_requests,
     () => expect_refused(
       "parish.json: the special Mass on 2027-03-28 needs a place, since the weekly Mass at that time has one"
@@ -784,13 +750,17 @@ test "a special Mass needs a place if the weekly Mass at its hour has one" with 
 }
 
 test "other special Masses need no place" with scenarios {
-  parish = at_st_mary(
-    `, {"days": ["sunday"], "time": "10:00"}`,
-    `"special": [{"date": "2027-03-26", "time": "08:00"}, {"date": "2027-03-28", "time": "06:00"}, `
-      + `{"date": "2027-03-28", "time": "10:00", "reserved_for": "The people of the parish"}], `
-      + `"canceled": [{"date": "2027-03-26"}]`,
-  )
-  with_typed(parish, "", easter_requests.lines()[0], () => {
+  parish = Settings {
+    weekly: Settings {}.at("St. Mary").weekly + [Weekly { days: ["sunday"], time: "10:00" }],
+    special: [
+      Special { date: "2027-03-26", time: "08:00" },
+      Special { date: "2027-03-28", time: "06:00" },
+      Special { date: "2027-03-28", time: "10:00", reserved_for: "The people of the parish" },
+    ],
+    canceled: [Canceled { date: "2027-03-26" }],
+  }
+
+  with_parish(parish, easter_requests.lines()[..2].join("\n"), () => {
     expect output_of("bulletin p --from 2027-03-26 --through 2027-03-28") == """
       DRAFT: 1 new decision may change until you run `intentions record`.
 
@@ -808,23 +778,25 @@ test "other special Masses need no place" with scenarios {
 
 test "a series under the headings Repeats and Masses is refused" with scenarios {
   row = "R1,2027-01-04,Murphy,Kate Murphy,John Murphy,2027-03-01,,,,,,30,weekly,3\n"
-  with_typed(lent, ",Repeats,Masses", row, () => {
+  with_parish(Settings {}, "{columns},Repeats,Masses\n{row}", () => {
     expect_refused(`requests.csv: the heading "Repeats" must be spelled repeats`)
   })
 }
 
 test "weeks under the heading May Move Weeks are refused" with scenarios {
   rows = """
+    {columns},May Move Weeks
     R1,2027-01-04,Nguyen,Lan Nguyen,Minh Nguyen,2027-03-07,10:00,yes,,,,10,
     R2,2027-01-05,Rossi,Gina Rossi,Paolo Rossi,2027-03-07,10:00,,,,yes,10,1
 
     """
-  with_typed(lent, ",May Move Weeks", rows, () => {
+  with_parish(Settings {}, rows, () => {
     expect_refused(`requests.csv: the heading "May Move Weeks" must be spelled may_move_weeks`)
   })
 }
 
 const names_typed_twice = """
+  {columns}
   R1,2027-01-04,Yılmaz,Ayşe Yılmaz,Ali Yılmaz,2027-03-07,10:00,,,,,10
   R2,2027-01-05,YILMAZ,Ayşe Yılmaz,Can Yılmaz,2027-03-14,10:00,,,,,10
   R3,2027-01-06,Rossi,Gina Rossi,Paolo Rossi,2027-03-14,10:00,,,,yes,10
@@ -838,7 +810,7 @@ const names_typed_twice = """
   """
 
 test "a name in capitals, or with another apostrophe, gets no second share" with scenarios {
-  with_typed(lent, "", names_typed_twice, () => {
+  with_parish(Settings {}, names_typed_twice, () => {
     expect output_of("plan p") == """
       DRAFT: 8 new decisions may change until you run `intentions record`.
 
@@ -871,28 +843,29 @@ test "a name in capitals, or with another apostrophe, gets no second share" with
 }
 
 test "a second share that was promised to a name in capitals is reported, not lost" with scenarios {
-  rows = names_typed_twice.lines()[..2].join("\n")
-  with_typed(lent, "", rows.replace("YILMAZ", "Other"), () => {
+  rows = names_typed_twice.lines()[..3].join("\n")
+  with_parish(Settings {}, rows.replace("YILMAZ", "Other"), () => {
     _ = output_of("record p")
     write_requests(rows)
     expect run_command("plan p --today 2027-01-07")
       == broken("R2", "its Mass is over the family's share of the popular Masses")
     expect output_of("plan p", today: "2027-03-14").contains("Placed: 2")
 
-    write_file("p/parish.json", lent.replace("}}}", `, "exceptions": {"Yilmaz": 2}}}}`))
+    write_settings(Settings { exceptions: Map.of_pairs([("Yilmaz", 2)]) })
     expect output_of("plan p").contains("Placed: 2")
   })
 }
 
 test "direction marks don't show in the bulletin or a letter" with scenarios {
   rows = """
+    {columns},Notes
     R1,2027-01-04,Murphy,\u{202a}Kate Murphy\u{202c},† John \u{200f} Murphy\u{200e},2027-03-01,,,,,,10,"Paid 2027-01-04,
     by check"
     R2,2027-01-04,Rossi,Gina Rossi,"Ada, Bea, Carlo, Dino, Elsa, Fabio, Gino,
     Ida, Leo, Mia, Nino, Olga, Pia, and Rita Rossi",2027-03-03,,,,,,10,
 
     """
-  with_typed(lent, ",Notes", rows, () => {
+  with_parish(Settings {}, rows, () => {
     expect output_of("bulletin p --from 2027-03-01 --through 2027-03-01")
       .ends_with("   8:00 AM  † John Murphy\n")
     expect output_of("confirmations p") == """
@@ -916,10 +889,9 @@ test "direction marks don't show in the bulletin or a letter" with scenarios {
 
 test "an intention of only direction marks and spaces is refused" with scenarios {
   row = "R1,2027-01-04,Murphy,Kate Murphy,\u{200e} \u{202c},2027-03-01,,,,,,10\n"
-  with_typed(
-    lent,
-    "",
-    row,
+  with_parish(
+    Settings {},
+    "{columns}\n{row}",
     () => expect_refused("requests.csv: intention: can't be blank, on line 2"),
   )
 }
@@ -930,9 +902,8 @@ const marked_promise =
     + `"place": "St. Mary\u200e"}}, "made": "2027-01-07"}}}`
 
 test "a promise whose id and place have direction marks is still kept" with scenarios {
-  parish = lent.replace(`"time"`, "\"place\": \"St. Mary\u{200e}\", \"time\"")
   row = "R1\u{200e},2027-01-04,Murphy,Kate Murphy,John Murphy,2027-03-01,,,,,,10\n"
-  with_typed(parish, "", row, () => {
+  with_parish(Settings {}.at("St. Mary\u{200e}"), "{columns}\n{row}", () => {
     write_file("p/promises.json", marked_promise)
     expect output_of("plan p")
       == "Waiting: 0\n\nForwarded: 0\n\nPlaced: 1\n"
@@ -972,13 +943,13 @@ fn expect_reports(book: Book) {
 test "over any run of days, the command agrees with a parish that's kept in memory" (steps: Steps)
     with scenarios {
   with_example(() => {
-    var rows = copy requests, today = march(3)
-    var parish = Parish { ..parish_file.read(settings), requests: requests_file.read(rows) }
+    var rows = copy example_requests, today = march(3)
+    var parish = Parish { ..parish_file.read(example_settings), requests: requests_file.read(rows) }
     for step in [Step.record] + steps {
       match step {
         :arrive(arrival) => {
           rows.add(arrival.row("R{parish.requests.size + 1}", today))
-          write_file("p/requests.csv", rows)
+          write_requests(rows)
           parish.requests.push(requests_file.read(rows)[parish.requests.size])
         }
         :next_day => today = shifted(today, 1)
@@ -1006,7 +977,7 @@ test "over any run of days, the command agrees with a parish that's kept in memo
 fn with_history(scene: fn()) {
   with_example(() => {
     _ = output_of("record p")
-    write_file("p/requests.csv", requests + anniversary_on_the_8th)
+    write_requests(example_requests + anniversary_on_the_8th)
     scene()
   })
 }
