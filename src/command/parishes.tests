@@ -37,6 +37,16 @@ pub data Settings {
   sharing: Sharing? = none,
 }
 
+// A Mass on Wednesdays, which may be shared, and a popular one on Sundays, through June.
+pub const half_year = Settings {
+  from: "2027-01-01",
+  through: "2027-06-30",
+  weekly: [Weekly { days: ["wednesday"], time: "08:00" }, popular_sunday],
+  popular_masses: 2,
+  per: "year",
+  sharing: Sharing { max_intentions: 3, days: ["wednesday"] },
+}
+
 // The same parish, with all its weekly Masses at one church.
 pub fn Settings.at(self, place: Str) -> Settings {
   Settings { ..self, weekly: @weekly.map(mass => Weekly { ..mass, place }) }
