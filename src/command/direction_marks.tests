@@ -1,7 +1,7 @@
 // Text that was pasted from a phone, with invisible direction marks.
 import server/scenarios { write_file }
 import ../main { columns, expect_refused, output_of, with_parish }
-import ./parishes { Settings }
+import ./parishes { Settings, Weekly }
 
 test "direction marks don't show in the bulletin or a letter" with scenarios {
   rows = """
@@ -56,5 +56,40 @@ test "a promise whose id and place have direction marks is still kept" with scen
       == "Waiting: 0\n\nForwarded: 0\n\nPlaced: 1\n"
         + "  R1: John Murphy, from Kate Murphy\n    Monday, March 1, 2027 at 8:00 AM, St. Mary\n"
     expect output_of("record p") == "Recorded 0 new decisions.\n"
+  })
+}
+
+test "direction marks change neither a series' names nor the order of two churches" with scenarios {
+  wednesday = Weekly { days: ["wednesday"], time: "08:00" }
+  parish = Settings {
+    weekly: [
+      Weekly { ..wednesday, place: "St. Mary" },
+      Weekly { ..wednesday, place: "\u{200e}Chapel" },
+    ],
+  }
+
+  rows = """
+    {columns},repeats,masses
+    R1 \u{200e},2027-01-04,Ng,Ann Ng,Tom Ng \u{200f},2027-03-03,,,,,,20,weekly,2
+    R2,2027-01-05,Roy,Jo Roy,Al Roy,2027-03-03,,,,,,10,,
+
+    """
+  with_parish(parish, rows, () => {
+    expect output_of("plan p") == """
+      DRAFT: 3 new decisions may change until you run `intentions record`.
+
+      Waiting: 0
+
+      Forwarded: 0
+
+      Placed: 3
+        R1: Tom Ng, from Ann Ng
+          Wednesday, March 3, 2027 at 8:00 AM, Chapel
+        R1/2: Tom Ng, from Ann Ng
+          Wednesday, March 10, 2027 at 8:00 AM, Chapel
+        R2: Al Roy, from Jo Roy
+          Wednesday, March 3, 2027 at 8:00 AM, St. Mary
+
+      """
   })
 }

@@ -64,3 +64,17 @@ test "other special Masses need no place" with scenarios {
       """
   })
 }
+
+test "a place of only spaces is no place for a special Mass, but is still printed" with scenarios {
+  easter = Special { date: "2027-03-28", time: "10:00" }
+  with_parish(Settings { special: [easter] }.at(" "), "{columns}\n", () => {
+    expect output_of("bulletin p --from 2027-03-26 --through 2027-03-28") == """
+      Friday, March 26, 2027
+         8:00 AM  [ ] (open)
+
+      Sunday, March 28, 2027
+        10:00 AM  (open)
+
+      """
+  })
+}

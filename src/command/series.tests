@@ -187,3 +187,12 @@ test "a series is refused if it may move too far, or has another row's id" with 
     expect run_command("plan p") == refusal("two requests have the id R2/4")
   })
 }
+
+test "an anniversary that may move is reported before a mistake in its series" with scenarios {
+  row = "R1,2027-01-04,Murphy,Kate Murphy,John Murphy,2027-03-07,,yes,2,,,10,daily,3"
+  with_parish(whole_year, "{series_columns}\n{row}\n", () => {
+    expect run_command("plan p") == refusal(
+      "requests.csv: request R1 is an anniversary, whose date is fixed, but it has may_move_days"
+    )
+  })
+}
