@@ -2,6 +2,7 @@
 // between them, and two rows can become one that is still valid.
 import csv
 import time { Date }
+import ./input { trim_cell }
 
 pub data SwallowedRow { line: Size }
 
@@ -56,6 +57,6 @@ fn has_date(text: [u8]) -> Bool {
 
 // A ditto mark is a whole cell, so it has a comma or the end of a line on each side.
 fn is_between_ditto_marks(cell: Str) -> Bool {
-  inside = cell.trim_chars(ascii_set(" \t")).bytes
+  inside = trim_cell(cell).bytes
   inside.first() is some(',' | '\r' | '\n') and inside.last() is some(',' | '\n')
 }

@@ -3,10 +3,10 @@ import json { Json }
 import time { Date, TimeOfDay }
 import ./book { Parish }
 import ./calendar { Mass, Schedule, Slot, Weekday, weekday_of }
+import ./input { Filled }
 import ./names
 import ./policy { FamilyLimit, Period, Policy, Sharing }
 import ./request { Family }
-import ./wording { Filled }
 
 data ParishFile is Json { schedule: Pattern, policy: PolicyEntry }
 

@@ -2,10 +2,10 @@
 import csv
 import time { Date, TimeOfDay }
 import ./ditto_marks
+import ./input { Filled, trim_cell }
 import ./names
 import ./request { Family, MassCount, Offering, Request, Terms, Timing, Weeks }
 import ./series { Repeats, Series }
-import ./wording { Filled }
 
 // A spreadsheet saves 08:00 as 8:00, which TimeOfDay doesn't read.
 data TimeCell { time: TimeOfDay }
@@ -107,8 +107,7 @@ fn check_headings(text: Str) {
   var reader = csv.reader(text, ',')
   if not reader.next() { return }
 
-  // These are trimmed just as `trim_cells` will trim them.
-  headings = reader.row.map(cell => cell.trim_chars(ascii_set(" \t")))
+  headings = reader.row.map(cell => trim_cell(cell))
   for typed in headings {
     for meant in optional_columns {
       if heading_key(typed) == heading_key(meant) and not headings.has(meant) {

@@ -2,11 +2,9 @@
 import printf
 import time { Date, TimeOfDay }
 import ./calendar { Slot, weekday_of }
-import ./direction_marks { is_mark, without_marks }
+import ./direction_marks { without_marks }
+import ./input { trim_cell }
 import ./request { Terms }
-
-pub type Filled = Text
-  where it.chars.any(char => not char.is_space() and not is_mark(char)), "can't be blank"
 
 // Text from a web form may hold line breaks, which could pass for another line of a report.
 pub fn one_line(text: Str) -> Text {
@@ -14,7 +12,7 @@ pub fn one_line(text: Str) -> Text {
 }
 
 // A cell of the request list, without the spaces that a direction mark kept from being trimmed.
-pub fn trimmed(cell: Str) -> Text { without_marks(cell).trim_chars(ascii_set(" \t")) }
+pub fn trimmed(cell: Str) -> Text { trim_cell(without_marks(cell)) }
 
 pub fn long_date(date: Date) -> Text {
   "{weekday_of(date).title}, {time.month_names[date.month - 1]} {date.day}, {date.year}"
