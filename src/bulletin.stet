@@ -33,7 +33,7 @@ pub fn listings(book: Book, first: Date, last: Date) -> List<Listing> {
 
   book.parish.schedule.masses
     .filter(mass => first <= mass.slot.date <= last)
-    .sorted_by(mass => (mass.slot.date, mass.slot.time, mass.slot.visible_place()))
+    .sorted_by(mass => mass.slot.unmarked())
     .map(mass => Listing { mass, intentions: intentions.get(mass.slot) else [] })
 }
 
@@ -45,7 +45,7 @@ pub spec fn intentions_at(slot: Slot, book: Book, count: Int) -> [Text] {
 }
 
 fn Listing.line(self) -> Text {
-  place = if @mass.slot.visible_place().is_empty() { "" } else { "[{@mass.slot.place}] " }
+  place = @mass.slot.printed_place().map(name => "[{name}] ") else ""
   offered_for = @mass.reserved_for else match @intentions.size {
     0 => "(open)"
     1 => @intentions[0]

@@ -32,11 +32,27 @@ pub fn weekday_of(date: Date) -> Weekday {
 // one church leaves the place empty.
 pub data Slot { date: Date, time: TimeOfDay, place: Text = "" }
 
+Slot is Ordered  // by date, then time, then place
+
 // Two slots with the same key are one Mass, even if its place was typed in two ways.
 pub fn Slot.key(self) -> Slot { Slot { date: @date, time: @time, place: names.key(@place) } }
 
-// The place to print, and to put the Masses of one hour in order by.
-pub fn Slot.visible_place(self) -> Text { without_marks(@place) }
+// Whether it names a place, as Masses are matched. Spaces and invisible characters name none.
+pub fn Slot.names_a_place(self) -> Bool { not names.key(@place).is_empty() }
+
+// The slot as if no direction marks had been typed in its place. Masses are printed and put in
+// order by this.
+pub fn Slot.unmarked(self) -> Slot {
+  claim result.date == @date and result.time == @time
+
+  Slot { date: @date, time: @time, place: without_marks(@place) }
+}
+
+// The place to print, if there is one. It can be only spaces, though those don't name a place.
+pub fn Slot.printed_place(self) -> Text? {
+  place = @unmarked().place
+  if place.is_empty() { none } else { place }
+}
 
 // A Mass counts as celebrated from the start of its day.
 pub fn Slot.is_celebrated(self, today: Date) -> Bool { @date <= today }

@@ -106,9 +106,9 @@ fn Special.to_mass(self) -> Mass {
 
 // With no place, it would replace none of the weekly Masses at its hour, and so pass for another.
 fn Special.needs_place(self, weekly: [Mass]) -> Bool {
-  if not names.key(@place).is_empty() { return false }
+  if @to_mass().slot.names_a_place() { return false }
   beside = weekly.filter(mass => mass.slot.date == @date and mass.slot.time == @time)
-  not beside.is_empty() and beside.all(mass => not names.key(mass.slot.place).is_empty())
+  not beside.is_empty() and beside.all(mass => mass.slot.names_a_place())
 }
 
 fn Pattern.expand(self) -> Schedule {

@@ -27,10 +27,7 @@ fn priority_order(ledger: Ledger) -> List<Size> {
 
 // The Masses that a donor would accept, best first: the nearest date, then the time that was asked
 // for, then one that isn't popular, which spares the family's share, and then the earliest.
-// `places` has each Mass's visible place, which is too slow to work out for every request.
-fn choices_for(terms: Terms, masses: [Mass], places: [Text]) -> List<Size> {
-  require places.size == masses.size
-
+fn choices_for(terms: Terms, masses: [Mass]) -> List<Size> {
   claim are_choices(result, terms, masses)
 
   var choices = List<Size>()
@@ -44,7 +41,7 @@ fn choices_for(terms: Terms, masses: [Mass], places: [Text]) -> List<Size> {
       terms.days_from_wish(slot.date),
       not terms.is_preferred_time(slot.time),
       masses[at].is_popular,
-      (slot.date, slot.time, places[at][..]),
+      (slot.date, slot.time, slot.place[..]),
     )
   })
 }
@@ -165,8 +162,10 @@ fn Search.new(ledger: Ledger, order: [Size]) -> Search {
 
   var turns = List<Size>.filled(order.size, 0)
   for turn, request in order { turns[request] = turn }
-  places = ledger.masses.map(mass => mass.slot.visible_place())
-  choices = ledger.entries.map(entry => choices_for(entry.terms, ledger.masses, places))
+
+  // Direction marks mustn't decide between two churches at one hour.
+  masses = ledger.masses.map(mass => Mass { ..mass, slot: mass.slot.unmarked() })
+  choices = ledger.entries.map(entry => choices_for(entry.terms, masses))
   Search { choices, turns }
 }
 

@@ -23,7 +23,7 @@ pub fn clock(at: TimeOfDay) -> Text {
 }
 
 pub fn long_slot(slot: Slot) -> Text {
-  place = if slot.visible_place().is_empty() { "" } else { ", {one_line(slot.place)}" }
+  place = slot.printed_place().map(name => ", {one_line(name)}") else ""
   "{long_date(slot.date)} at {clock(slot.time)}{place}"
 }
 
