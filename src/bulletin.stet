@@ -3,7 +3,8 @@
 import time { Date }
 import ./book { Book }
 import ./calendar { Mass, Slot }
-import ./wording { clock, long_date, one_line, trimmed }
+import ./printed { intention_list, one_line }
+import ./wording { clock, long_date }
 
 pub data Listing { mass: Mass, intentions: List<Text> }
 
@@ -49,7 +50,7 @@ fn Listing.line(self) -> Text {
   offered_for = @mass.reserved_for else match @intentions.size {
     0 => "(open)"
     1 => @intentions[0]
-    else => "Shared Mass: {@intentions.map(trimmed).join("; ")}"
+    else => "Shared Mass: {intention_list(@intentions)}"
   }
 
   "  {clock(@mass.slot.time).pad_start(8)}  {one_line("{place}{offered_for}")}\n"

@@ -3,8 +3,9 @@ import time { Date }
 import ./book { Book }
 import ./calendar { Mass, Slot }
 import ./outcome { Outcome }
+import ./printed { heading, one_line }
 import ./request { Request, Terms }
-import ./wording { long_slot, one_line, trimmed, wish }
+import ./wording { long_slot, wish }
 
 fn is_moved(terms: Terms, slot: Slot) -> Bool {
   slot.date != terms.date or not terms.is_preferred_time(slot.time)
@@ -206,12 +207,6 @@ pub fn forwarding_list(book: Book, since: Date? = none) -> Text {
   }
 
   text
-}
-
-fn heading(request: Request) -> Text {
-  // The row's id is the cell, and a series adds a number after it.
-  id = request.id.replace(request.row_id(), trimmed(request.row_id()))
-  one_line("{id}: {trimmed(request.intention)}, from {request.donor}")
 }
 
 fn occasion(terms: Terms) -> Str {

@@ -1,18 +1,8 @@
-// How dates, times and people's own text appear in the reports.
-import printf
+// How dates, times and Masses are worded in the reports.
 import time { Date, TimeOfDay }
 import ./calendar { Slot, weekday_of }
-import ./direction_marks { without_marks }
-import ./input { trim_cell }
+import ./printed { one_line }
 import ./request { Terms }
-
-// Text from a web form may hold line breaks, which could pass for another line of a report.
-pub fn one_line(text: Str) -> Text {
-  printf.replace_control_chars(without_marks(text).words().list().join(" "))
-}
-
-// A cell of the request list, without the spaces that a direction mark kept from being trimmed.
-pub fn trimmed(cell: Str) -> Text { trim_cell(without_marks(cell)) }
 
 pub fn long_date(date: Date) -> Text {
   "{weekday_of(date).title}, {time.month_names[date.month - 1]} {date.day}, {date.year}"
