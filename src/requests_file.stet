@@ -51,38 +51,35 @@ pub MisspelledHeading is Shown {
   fn text(self) -> Text { "the heading \"{@typed}\" must be spelled {@meant}" }
 }
 
-pub data MovableAnniversary { id: Text }
+// A row whose cells could all be read, but don't make a request.
+pub data BadRow { id: Text, mistake: Mistake }
 
-pub MovableAnniversary is Shown {
-  fn text(self) -> Text {
-    "request {@id} is an anniversary, whose date is fixed, but it has may_move_days"
+pub type Mistake =
+  | bad_weeks
+  | days_and_weeks
+  | movable_anniversary(column: Text)
+  | no_masses
+  | no_repeats
+  | bad_repeats
+  | bad_masses
+
+pub BadRow is Shown {
+  fn text(self) -> Text { "request {@id} {@mistake.words()}" }
+}
+
+fn Mistake.words(self) -> Text {
+  match self {
+    :bad_weeks => "must have a whole number from 0 to 52 for may_move_weeks"
+    :days_and_weeks => "can't have both may_move_days and may_move_weeks above 0"
+    :movable_anniversary(column) => "is an anniversary, whose date is fixed, but it has {column}"
+    :no_masses => "has repeats, but no masses"
+    :no_repeats => "has masses, but no repeats"
+    :bad_repeats => "must have weekly, monthly or yearly for repeats"
+    :bad_masses => "must have a whole number from 2 to 120 for masses"
   }
 }
 
-pub table WeeksMistake | words: Str {
-  bad_weeks            | "must have a whole number from 0 to 52 for may_move_weeks"
-  days_too             | "can't have both may_move_days and may_move_weeks above 0"
-  anniversary          | "is an anniversary, whose date is fixed, but it has may_move_weeks"
-}
-
-pub data BadWeeks { id: Text, mistake: WeeksMistake }
-
-pub BadWeeks is Shown {
-  fn text(self) -> Text { "request {@id} {@mistake.words}" }
-}
-
-pub table SeriesMistake | words: Str {
-  no_masses             | "has repeats, but no masses"
-  no_repeats            | "has masses, but no repeats"
-  bad_repeats           | "must have weekly, monthly or yearly for repeats"
-  bad_masses            | "must have a whole number from 2 to 120 for masses"
-}
-
-pub data BadSeries { id: Text, mistake: SeriesMistake }
-
-pub BadSeries is Shown {
-  fn text(self) -> Text { "request {@id} {@mistake.words}" }
-}
+fn Row.refusal(self, take mistake: Mistake) -> BadRow { BadRow { id: @id, mistake } }
 
 pub fn read(text: Str) -> List<Request> {
   // Each row gives its own requests, and they keep their order.
@@ -151,26 +148,27 @@ spec fn Row.weeks_written(self) -> Int? {
 // This is none if the cell is empty or 0.
 fn Row.weeks(self) -> Weeks? {
   cell = try @may_move_weeks
-  count = cell.to_int() else fail BadWeeks { id: @id, mistake: :bad_weeks }
+  count = cell.to_int() else fail @refusal(:bad_weeks)
   if count == 0 { return none }
-  Weeks.of(count) else fail BadWeeks { id: @id, mistake: :bad_weeks }
+  Weeks.of(count) else fail @refusal(:bad_weeks)
+}
+
+// How far the row may move, by its days and its weeks alone.
+fn Row.movement(self) -> Timing {
+  days = @may_move_days else 0
+  weeks = @weeks() else return if days > 0 { :flexible(days) } else { :fixed }
+  if days > 0 { fail @refusal(:days_and_weeks) }
+  :whole_weeks(weeks)
 }
 
 fn Row.timing(self) -> Timing {
-  days = @may_move_days else 0
-  if @weeks() is some(weeks) {
-    if days > 0 { fail BadWeeks { id: @id, mistake: :days_too } }
-    if @anniversary == true { fail BadWeeks { id: @id, mistake: :anniversary } }
-    return :whole_weeks(weeks)
-  }
-
-  if @anniversary != true {
-    return if days > 0 { :flexible(days) } else { :fixed }
-  }
+  movement = @movement()
+  if @anniversary != true { return movement }
+  if movement is :fixed { return :anniversary }
 
   // Only the donor can say whether the date or the move matters more.
-  if days > 0 { fail MovableAnniversary { id: @id } }
-  :anniversary
+  column = if movement is :whole_weeks(_) { "may_move_weeks" } else { "may_move_days" }
+  fail @refusal(:movable_anniversary(column))
 }
 
 fn Row.to_request(self) -> Request {
@@ -206,11 +204,11 @@ fn Row.series(self) -> Series? {
   }
 
   if @repeats is none and @masses is none { return none }
-  word = @repeats else fail BadSeries { id: @id, mistake: :no_repeats }
-  count = @masses else fail BadSeries { id: @id, mistake: :no_masses }
+  word = @repeats else fail @refusal(:no_repeats)
+  count = @masses else fail @refusal(:no_masses)
   Series {
-    repeats: Repeats.from_name(word) else fail BadSeries { id: @id, mistake: :bad_repeats },
-    masses: mass_count(count) else fail BadSeries { id: @id, mistake: :bad_masses },
+    repeats: Repeats.from_name(word) else fail @refusal(:bad_repeats),
+    masses: mass_count(count) else fail @refusal(:bad_masses),
   }
 }
 

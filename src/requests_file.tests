@@ -42,8 +42,9 @@ test "a bad cell is refused with its line and column" {
 }
 
 test "an anniversary that may move is refused" {
-  expect read_row("R1,2027-01-01,Ng,Ann,Tom,2027-03-07,,yes,2,,,") fails MovableAnniversary {
+  expect read_row("R1,2027-01-01,Ng,Ann,Tom,2027-03-07,,yes,2,,,") fails BadRow {
     id: "R1",
+    mistake: :movable_anniversary("may_move_days"),
   }
 }
 
@@ -138,7 +139,7 @@ test "a series that may move too many weeks is refused with its row and that col
 test "a file with only one of the two columns can't ask for a series" {
   row = "R1,2027-01-01,Ng,Ann,Tom,2027-03-07,,,,,,"
   expect read("{header},masses\n{row},\n") == [read_row(row)]
-  expect read("{header},masses\n{row},3\n") fails BadSeries { id: "R1", mistake: :no_repeats }
+  expect read("{header},masses\n{row},3\n") fails BadRow { id: "R1", mistake: :no_repeats }
 }
 
 // Five rows. In the middle three, about half the cells of a few columns are ditto marks.
