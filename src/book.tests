@@ -3,7 +3,7 @@ import ./calendar { Mass }
 import ./model { keeps_the_policy, promise_conflicts }
 import ./random_parishes { random_scenes, shifted }
 import ./request { Decision, Family }
-import ./samples { asks, date, march, mass, oclock, parish_of, popular, sharing, slot }
+import ./samples { asks, date, march, mass, oclock, parish_of, popular, sharer, sharing, slot }
 
 fn outcomes(masses: [Mass], requests: [Terms], today: Date = date("2027-02-01")) -> List<Outcome> {
   plan(parish_of(masses, requests), today).outcomes
@@ -148,8 +148,6 @@ test "a promise that can't be kept is reported" {
     :not_permitted,
   )
 }
-
-fn sharer(terms: Terms) -> Terms { Terms { ..terms, may_share: true } }
 
 // A request for the Mass at ten on this day, which it was promised.
 fn held(family: Str, day: Int) -> Terms { promised(asks(family, day), :mass(slot(day, 10))) }

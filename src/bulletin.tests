@@ -1,8 +1,7 @@
 import random
 import ./book { plan }
 import ./random_parishes { random_scenes, scenes_with_and_without_promises, shifted }
-import ./request { Terms }
-import ./samples { asks, march, mass, parish_of, sharing, slot }
+import ./samples { asks, march, mass, parish_of, sharer, sharing, slot }
 
 test "the bulletin lists each Mass of its dates in order, with what it is offered for" {
   masses = [
@@ -13,8 +12,8 @@ test "the bulletin lists each Mass of its dates in order, with what it is offere
     mass(6),
     mass(10),
   ]
-  sharer = Terms { ..asks("Ng", 7), may_share: true }
-  var parish = parish_of(masses, [sharer, sharer, asks("Roy", 8), asks("Diaz", 8)], sharing(2))
+  shared = sharer(asks("Ng", 7))
+  var parish = parish_of(masses, [shared, shared, asks("Roy", 8), asks("Diaz", 8)], sharing(2))
   parish.requests[2].intention = "Anne Roy\n  9:00 AM  Forged"
   expect text(plan(parish, march(1)), march(7), march(9)) == """
     Sunday, March 7, 2027

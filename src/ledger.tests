@@ -1,4 +1,4 @@
-import ./samples { asks, date, in_march, march, mass, popular, sharing, strict }
+import ./samples { asks, date, in_march, march, mass, popular, sharer, sharing, strict }
 
 fn ledger_of(masses: [Mass], policy: Policy, requests: [Terms]) -> Ledger {
   Ledger(
@@ -8,8 +8,6 @@ fn ledger_of(masses: [Mass], policy: Policy, requests: [Terms]) -> Ledger {
     requests,
   )
 }
-
-fn sharer(family: Str) -> Terms { Terms { ..asks(family, 7), may_share: true } }
 
 test "a Mass is refused if the donor doesn't want it, or if it is today or earlier" {
   masses = [mass(6), mass(7), mass(8), mass(9)]
@@ -32,7 +30,8 @@ test "sharing needs both donors and the policy" {
 }
 
 test "a shared Mass fills up" {
-  var ledger = ledger_of([mass(7)], sharing(2), [sharer("Ng"), sharer("Roy"), sharer("Diaz")])
+  requests = ["Ng", "Roy", "Diaz"].map(family => sharer(asks(family, 7)))
+  var ledger = ledger_of([mass(7)], sharing(2), requests)
   expect ledger.place(0, 0) is none and ledger.place(1, 0) is none
   expect ledger.place(2, 0) == :no_room
 }

@@ -1,7 +1,7 @@
 import random { Rng }
 import unicode
 import ./random_parishes { shifted }
-import ./samples { march, mass, oclock, popular, slot }
+import ./samples { march, mass, oclock, pick, popular, slot }
 
 const one_a_month = `{"family_limit": {"popular_masses": 1, "per": "month"}}`
 
@@ -104,7 +104,7 @@ test "an exception and a place are matched whichever i they were typed with" {
   expect parish.policy.family_limit.share_of(Family(each("YILMAZ", "Yilmaz"))) == 2
 }
 
-fn random_place(edit rng: Rng) -> Text { ["", "Chapel", "Hall"][rng.below(3)] }
+fn random_place(edit rng: Rng) -> Text { pick(edit rng, ["", "Chapel", "Hall"]) }
 
 fn random_reservation(edit rng: Rng) -> Filled? {
   if rng.below(3) == 0 { "The parish" } else { none }
@@ -206,9 +206,9 @@ test "each Mass of a pattern is scheduled once, as popular or reserved as it was
     == slots.filter_map(at => pattern.mass_at(at))
 }
 
-fn retyped(edit rng: Rng, place: Str) -> Text {
+fn respelled_place(edit rng: Rng, place: Str) -> Text {
   spellings: List<Text> = [place, place.upper_ascii(), "{place} ", "\u{a0}{place.lower_ascii()}"]
-  spellings[rng.below(spellings.size)]
+  pick(edit rng, spellings)
 }
 
 // The pattern's Masses with their places in one spelling, or none if it's refused.
@@ -225,10 +225,10 @@ test "how each place was typed changes no Mass" (seed: u32) {
   var rng = random.new(seed)
   pattern = random_pattern(edit rng)
   var typed = copy pattern
-  for edit each in typed.weekly { each.place = retyped(edit rng, each.place) }
-  for edit each in typed.special { each.place = retyped(edit rng, each.place) }
+  for edit each in typed.weekly { each.place = respelled_place(edit rng, each.place) }
+  for edit each in typed.special { each.place = respelled_place(edit rng, each.place) }
   for edit each in typed.canceled {
-    if each.place is some(place) { each.place = retyped(edit rng, place) }
+    if each.place is some(place) { each.place = respelled_place(edit rng, place) }
   }
 
   expect typed.plain_masses() == pattern.plain_masses()
@@ -238,7 +238,7 @@ test "a special Mass with no place never adds a Mass to an hour that has one" (s
   var rng = random.new(seed)
   for _ in 0..10 {
     var pattern = random_pattern(edit rng)
-    for edit each in pattern.special { each.place = retyped(edit rng, "") }
+    for edit each in pattern.special { each.place = respelled_place(edit rng, "") }
     before = Pattern { ..pattern, special: [] }.plain_masses() else continue
     after = pattern.plain_masses() else continue
     for held in before {

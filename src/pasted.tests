@@ -5,7 +5,7 @@ import ./bulletin
 import ./parish_file
 import ./reports
 import ./requests_file
-import ./samples { march }
+import ./samples { march, pick }
 
 const marks =
   "\u{61c}\u{200e}\u{200f}\u{202a}\u{202b}\u{202c}\u{202d}\u{202e}\u{2066}\u{2067}\u{2068}\u{2069}"
@@ -19,7 +19,7 @@ fn pasted(edit rng: Rng, sample: Str) -> Text {
       continue
     }
 
-    for _ in 0..rng.below(3) { text.push_char(choices[rng.below(choices.size)]) }
+    for _ in 0..rng.below(3) { text.push_char(pick(edit rng, choices)) }
   }
 
   text
@@ -63,8 +63,8 @@ test "every report is printed as if the direction marks hadn't been typed" (seed
 
 test "text that can't be blank is refused if it has only direction marks and spaces" (seed: u32) {
   var rng = random.new(seed)
-  blank = pasted(edit rng, ["~", "~ ~", "~\u{a0}~"][rng.below(3)])
-  filled = ["R~2", "~Ng~", "Su Kim", "~Ken Ito ~", "~ ~The ~ parish~ ~"][rng.below(5)]
+  blank = pasted(edit rng, pick(edit rng, ["~", "~ ~", "~\u{a0}~"]))
+  filled = pick(edit rng, ["R~2", "~Ng~", "Su Kim", "~Ken Ito ~", "~ ~The ~ parish~ ~"])
   answer = reports_of(settings.replace(filled, blank), rows.replace(filled, blank))
       .join("") catch e {
     "{e}"

@@ -1,7 +1,7 @@
 import ./calendar { Slot }
 import ./policy { Policy }
 import ./request { Family }
-import ./samples { asks, date, in_march, mass, oclock, popular, sharing, slot, strict }
+import ./samples { asks, date, in_march, mass, oclock, popular, sharer, sharing, slot, strict }
 
 fn seats(masses: [Mass], requests: [Terms], policy: Policy = strict()) -> List<Slot?> {
   var ledger = Ledger(in_march(masses), policy, date("2027-02-01"), requests)
@@ -10,8 +10,6 @@ fn seats(masses: [Mass], requests: [Terms], policy: Policy = strict()) -> List<S
 }
 
 fn later(terms: Terms) -> Terms { Terms { ..terms, received: date("2027-01-20") } }
-
-fn sharer(terms: Terms) -> Terms { Terms { ..terms, may_share: true } }
 
 test "an anniversary goes ahead of a request that came earlier" {
   expect seats([mass(7)], [asks("Ng", 7), later(asks("Roy", 7, :anniversary))]) == [none, slot(7)]

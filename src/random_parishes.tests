@@ -6,7 +6,7 @@ import ./book { Book, Parish, Problem, plan }
 import ./calendar { Mass, Slot, Weekday }
 import ./policy { FamilyLimit, Period, Policy, Sharing }
 import ./request { Family, Offering, Request, Terms, Timing, Weeks }
-import ./samples { asks, date, march, mass, oclock, parish_of, popular, sharing }
+import ./samples { asks, date, march, mass, oclock, parish_of, pick, popular, sharing }
 import ./series { Repeats, Series }
 
 pub data Scene { parish: Parish, today: Date }
@@ -22,8 +22,6 @@ pub fn Scene.broken_promise(self) -> Text? {
 pub fn shifted(from: Date, days: Int) -> Date {
   from.plus_days(days) else panic("the tests' dates are far from the calendar's ends")
 }
-
-fn pick<T: Copy>(edit rng: Rng, choices: [T]) -> T { choices[rng.below(choices.size)] }
 
 // The first day of each week that has Masses, in order.
 fn random_weeks(edit rng: Rng) -> List<Date> {

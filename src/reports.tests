@@ -2,7 +2,7 @@ import random
 import ./book { plan }
 import ./random_parishes { random_scenes, scenes_with_and_without_promises, shifted }
 import ./request { Promise }
-import ./samples { asks, march, mass, parish_of, sharing }
+import ./samples { asks, march, mass, parish_of, sharer, sharing }
 import ./series { Series }
 
 // The first request was forwarded in an earlier plan, and the rest are decided on March 2.
@@ -13,7 +13,7 @@ fn sample_book() -> Book {
     [
       Terms { ..asks("Ito", 7), may_share: true, may_forward: true, promise: sent_before },
       asks("Ng", 7, :anniversary),
-      Terms { ..asks("Roy", 7, :flexible(1)), may_share: true },
+      sharer(asks("Roy", 7, :flexible(1))),
       Terms { ..asks("Diaz", 7, :anniversary), may_forward: true },
       asks("Kim", 7),
     ],

@@ -1,6 +1,6 @@
 import random { Rng }
 import unicode
-import ./samples { asks, oclock, slot }
+import ./samples { asks, oclock, pick, slot }
 
 test "a fixed request or an anniversary accepts only its date, and its time if it names one" {
   any_time = asks("Ng", 7, each(Timing.fixed, Timing.anniversary))
@@ -86,14 +86,12 @@ const gaps: List<Text> = [
   "\u{feff}",
 ]
 
-fn any_of(edit rng: Rng, choices: [Text]) -> Text { choices[rng.below(choices.size)] }
-
 // A name is a list of positions in `spellings`.
 fn typed_somehow(edit rng: Rng, name: [Int]) -> Text {
-  var text = any_of(edit rng, gaps)
+  var text = pick(edit rng, gaps)
   for mark in name {
-    text.add(any_of(edit rng, spellings[mark]))
-    text.add(any_of(edit rng, gaps))
+    text.add(pick(edit rng, spellings[mark]))
+    text.add(pick(edit rng, gaps))
   }
 
   text
@@ -121,8 +119,8 @@ test "no letter of any alphabet makes a new family by its case or its encoding" 
   for code in 0..u32(0x20000) {
     char = Char.of(code) else continue
     name = "a{char}b"
-    retyped = [unicode.upper(name), unicode.lower(name), unicode.nfd(name)]
-    if retyped.any(other => Family(other) != Family(name)) { split.push("{char}") }
+    variants = [unicode.upper(name), unicode.lower(name), unicode.nfd(name)]
+    if variants.any(other => Family(other) != Family(name)) { split.push("{char}") }
   }
 
   expect split == []

@@ -1,6 +1,6 @@
 import random { Rng }
 import ./random_parishes { random_scenes, requests_csv }
-import ./samples { asks, oclock }
+import ./samples { asks, oclock, pick }
 
 const header = "id,received,family,donor,intention,date,time,anniversary,may_move_days,may_share,may_forward,offering"
 
@@ -164,8 +164,9 @@ test "wherever ditto marks are, each row is read or a line that has one is named
   var rng = random.new(seed)
   for _ in 0..50 {
     rows = rows_with_ditto_marks(edit rng)
-    ending = ["\n", "\r\n"][rng.below(2)]
-    text = "{header},{["notes", `"notes, if any"`][rng.below(2)]}{ending}{rows.join(ending)}"
+    ending = pick(edit rng, ["\n", "\r\n"])
+    notes = pick(edit rng, ["notes", `"notes, if any"`])
+    text = "{header},{notes}{ending}{rows.join(ending)}"
     answer = read(text).map(request => request.id).join(" ") catch e { "{e}" }
     slips = [1, 2, 3].filter(at => rows[at].split(',').has(`"`))
     if slips.is_empty() {
@@ -224,7 +225,7 @@ test "the search for ditto marks doesn't hide an earlier mistake behind a stray 
 }
 
 // The heading in any case, with any spaces, hyphens or underscores, or with a pasted mark.
-fn retyped(edit rng: Rng, heading: Str) -> Text {
+fn mistyped_heading(edit rng: Rng, heading: Str) -> Text {
   gaps = ["_", "", " ", "-", " - ", "\u{a0}", "\u{2013}", "\u{200e}"]
   var typed = ""
   for letter in heading.chars {
@@ -232,7 +233,7 @@ fn retyped(edit rng: Rng, heading: Str) -> Text {
       typed.push_char(if rng.below(8) == 0 { letter.upper_ascii() } else { letter })
     }
 
-    if letter == '_' or rng.below(8) == 0 { typed.add(gaps[rng.below(gaps.size)]) }
+    if letter == '_' or rng.below(8) == 0 { typed.add(pick(edit rng, gaps)) }
   }
 
   typed
@@ -246,7 +247,7 @@ test "however a heading is typed, its column is read or the right spelling is gi
   meant = read("{headings.join(",")}\n{row}\n")
   for at, heading in headings {
     var typed = copy headings
-    typed[at] = retyped(edit rng, heading)
+    typed[at] = mistyped_heading(edit rng, heading)
     requests = read("{typed.join(",")}\n{row}\n") catch e {
       expect "{e}".contains(heading) and typed[at].trim() != heading
       continue

@@ -1,10 +1,13 @@
 // Short ways to write the tests' data. Most of it is in March 2027, whose Sundays are the 7th,
 // 14th, 21st and 28th.
+import random { Rng }
 import time { Date, TimeOfDay }
 import ./book { Parish }
 import ./calendar { Mass, Schedule, Slot, Weekday }
 import ./policy { FamilyLimit, Policy, Sharing }
 import ./request { Family, Request, Terms, Timing }
+
+pub fn pick<T: Copy>(edit rng: Rng, choices: [T]) -> T { choices[rng.below(choices.size)] }
 
 pub fn date(text: Str) -> Date { Date.parse(text) else panic("a test's date is valid") }
 
@@ -21,6 +24,8 @@ pub fn popular(day: Int, hour: Int = 10) -> Mass { Mass { ..mass(day, hour), is_
 pub fn asks(family: Str, day: Int, timing: Timing = :fixed) -> Terms {
   Terms { family: Family(family), received: date("2027-01-01"), date: march(day), timing }
 }
+
+pub fn sharer(terms: Terms) -> Terms { Terms { ..terms, may_share: true } }
 
 // Each family gets one popular Mass a month, and no Mass is shared.
 pub fn strict() -> Policy {
