@@ -2,8 +2,8 @@
 import csv
 import time { Date, TimeOfDay }
 import ./ditto_marks
-import ./input { Filled, trim_cell }
-import ./names
+import ./headings
+import ./input { Filled }
 import ./request { Family, MassCount, Offering, Request, Terms, Timing, Weeks }
 import ./series { Repeats, Series }
 
@@ -44,12 +44,6 @@ data Row {
 Row is csv.Csv
 
 const optional_columns: [Str] = ["may_move_weeks", "repeats", "masses"]
-
-pub data MisspelledHeading { typed: Text, meant: Text }
-
-pub MisspelledHeading is Shown {
-  fn text(self) -> Text { "the heading \"{@typed}\" must be spelled {@meant}" }
-}
 
 // A row whose cells could all be read, but don't make a request.
 pub data BadRow { id: Text, mistake: Mistake }
@@ -92,29 +86,12 @@ pub fn read(text: Str) -> List<Request> {
 
 fn rows_of(text: Str) -> List<Row> {
   ditto_marks.check(text)
-  check_headings(text)
+  headings.check(text, optional_columns)
   csv.decode<Row>(text, ',', csv.RecordOptions {
     allow_missing: optional_columns,
     trim_cells: true,
   })
 }
-
-// An optional column whose heading has a slip would be ignored, like any column that isn't known.
-fn check_headings(text: Str) {
-  var reader = csv.reader(text, ',')
-  if not reader.next() { return }
-
-  headings = reader.row.map(cell => trim_cell(cell))
-  for typed in headings {
-    for meant in optional_columns {
-      if heading_key(typed) == heading_key(meant) and not headings.has(meant) {
-        fail MisspelledHeading { typed, meant }
-      }
-    }
-  }
-}
-
-fn heading_key(heading: Str) -> Text { names.key(heading).replace("-", "").replace("_", "") }
 
 // Each cell reaches its own field, and an empty one agrees to nothing.
 spec fn Row.is_read_as(self, request: Request) -> Bool {

@@ -2,9 +2,12 @@ import random { Rng }
 import ./random_parishes { random_scenes, requests_csv }
 import ./samples { asks, oclock, pick }
 
-const header = "id,received,family,donor,intention,date,time,anniversary,may_move_days,may_share,may_forward,offering"
+pub const header = "id,received,family,donor,intention,date,time,anniversary,may_move_days,may_share,may_forward,offering"
 
-fn read_row(row: Str) -> Request { read("{header}\n{row}\n")[0] }
+pub fn read_row(row: Str) -> Request { read("{header}\n{row}\n")[0] }
+
+// The heading of each of Row's own fields.
+pub fn column_names() -> List<Text> { csv.column_names<Row>() }
 
 test "every column is read" {
   expect read_row(`R1,2027-01-01,Ng,Ann Ng,"Tom Ng, deceased",2027-03-07,10:00,no,3,yes,No,12.50`)
@@ -222,55 +225,4 @@ test "the search for ditto marks doesn't hide an earlier mistake behind a stray 
   expect read_row(
     "R1,2027-01-01,Ng,Ann,Tom,March,,,,,,\nR2,2027-01-01,Ng,A\"n,Tom,2027-03-07,,,,,,"
   ) fails csv.RecordError { column: "date", line: 2, .. }
-}
-
-// The heading in any case, with any spaces, hyphens or underscores, or with a pasted mark.
-fn mistyped_heading(edit rng: Rng, heading: Str) -> Text {
-  gaps = ["_", "", " ", "-", " - ", "\u{a0}", "\u{2013}", "\u{200e}"]
-  var typed = ""
-  for letter in heading.chars {
-    if letter != '_' {
-      typed.push_char(if rng.below(8) == 0 { letter.upper_ascii() } else { letter })
-    }
-
-    if letter == '_' or rng.below(8) == 0 { typed.add(pick(edit rng, gaps)) }
-  }
-
-  typed
-}
-
-// This goes by Row's own fields, so it covers any column that may be absent in future.
-test "however a heading is typed, its column is read or the right spelling is given" (seed: u32) {
-  var rng = random.new(seed)
-  headings = csv.column_names<Row>()
-  row = "R1,2027-01-01,Ng,Ann,Tom,2027-03-07,10:00,no,0,1,yes,yes,30,monthly,3"
-  meant = read("{headings.join(",")}\n{row}\n")
-  for at, heading in headings {
-    var typed = copy headings
-    typed[at] = mistyped_heading(edit rng, heading)
-    requests = read("{typed.join(",")}\n{row}\n") catch e {
-      expect "{e}".contains(heading) and typed[at].trim() != heading
-      continue
-    }
-
-    expect requests == meant
-  }
-}
-
-test "of several slips in the headings, the leftmost is named, even if there are no rows" {
-  (headings, typed, meant) = each(
-    ("MASSES,May-Move-Weeks,Repeats", "MASSES", "masses"),
-    ("Notes,masses,maymoveweeks,Repeats", "maymoveweeks", "may_move_weeks"),
-    ("Masses,repeats_,masses", "repeats_", "repeats"),
-  )
-  expect read("\u{feff}{header},{headings}\n") fails MisspelledHeading {
-    typed: typed,
-    meant: meant,
-  }
-}
-
-test "a similar heading is ignored if it's another word, or the right one is there too" {
-  row = "R1,2027-01-01,Ng,Ann,Tom,2027-03-07,,,,,,"
-  headings = each("Repeat,Masses said", "may.move.weeks,Mass", "Repeats, repeats\t")
-  expect read("{header},{headings}\n{row},weekly,\n") == [read_row(row)]
 }
