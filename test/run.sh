@@ -1,5 +1,11 @@
 #!/bin/sh
-# Runs the built program, $PROGRAM, on a year in a parish with far more requests than Masses.
+# Runs the built program, $PROGRAM, at full size, on a year with far more requests than Masses:
+# 1. 5,000 requests are planned and recorded, and each report accounts for them.
+# 2. Once the year is over, the strictest policy changes no report.
+# 3. The same requests move by whole weeks, and keep their days of the week.
+# 4. Ditto marks in the last two rows get the list refused.
+# 5. The first 400 become series of 120 Masses each.
+# REQUESTS and SERIES set other sizes.
 set -eu
 
 requests=${REQUESTS:-5000}
