@@ -6,7 +6,7 @@ import ./outcome { Outcome, explains, reports }
 import ./promises { is_kept }
 import ./request { Family, Terms }
 import ./rules { is_allowed, is_popular_in, popular_count }
-import ./turns { blocks_no_anniversary, had_its_turn, settles_anniversaries, was_turn_of }
+import ./priority_lemmas { blocks_no_anniversary, had_its_turn, settles_anniversaries, was_turn_of }
 
 pub spec fn are_distinct(masses: [Mass]) -> Bool {
   every i, mass in masses {

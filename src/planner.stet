@@ -4,7 +4,7 @@ import ./calendar { Mass }
 import ./ledger { Entry, Ledger, load, traded }
 import ./promises { has_only_promises, is_kept }
 import ./request { Terms }
-import ./turns {
+import ./priority_lemmas {
   anniversaries_had_their_turns, blocks_no_anniversary, had_its_turn, is_ahead, is_finished,
   is_ready_for_a_round, settles_anniversaries, turns_of_anniversaries_stand, turns_stand,
   was_turn_of,
@@ -15,8 +15,8 @@ import ./turns {
 fn priority_order(ledger: Ledger) -> List<Size> {
   claim every request in 0..ledger.entries.size { result.has(request) }
   claim every request in result { request < ledger.entries.size }
-  claim every turn, request in result {
-    every earlier in result[..turn] { is_ahead(ledger, earlier, request) }
+  claim every position, request in result {
+    every earlier in result[..position] { is_ahead(ledger, earlier, request) }
   }
 
   List<Size>.filled_by(ledger.entries.size, at => at).sorted_by(request => {
@@ -131,10 +131,10 @@ fn place_directly(edit ledger: Ledger, request: Size, choices: [Size]) -> Bool {
   true
 }
 
-// What the search for room keeps about the requests, by their positions in the ledger.
+// What the search for room keeps about the requests.
 type Search {
   choices: List<List<Size>>,
-  turns: List<Size>,  // Each request's place in the order of priority.
+  positions: List<Size>,  // Where each request stands in the order of priority, from 0.
   // The requests that have been asked to step aside, or tried in a chain, since anyone last moved.
   // Skipping them keeps a full calendar from being searched again for each one that doesn't fit.
   asked: Set<Question> = Set(),
@@ -160,13 +160,13 @@ spec fn Search.fits(self, ledger: Ledger) -> Bool {
 fn Search.new(ledger: Ledger, order: [Size]) -> Search {
   claim result.fits(ledger)
 
-  var turns = List<Size>.filled(order.size, 0)
-  for turn, request in order { turns[request] = turn }
+  var positions = List<Size>.filled(order.size, 0)
+  for position, request in order { positions[request] = position }
 
   // Direction marks mustn't decide between two churches at one hour.
   masses = ledger.masses.map(mass => Mass { ..mass, slot: mass.slot.unmarked() })
   choices = ledger.entries.map(entry => choices_for(entry.terms, masses))
-  Search { choices, turns }
+  Search { choices, positions }
 }
 
 // The requests that might give up a Mass to this one. Those that came last are asked first.
@@ -178,7 +178,7 @@ fn Search.rivals(self, ledger: Ledger, request: Size, is_new: fn(Size) -> Bool) 
     }
   }
 
-  rivals.sorted_by(rival => -@turns[rival])
+  rivals.sorted_by(rival => -@positions[rival])
 }
 
 fn repeat_hand_over(edit ledger: Ledger, giver: Size, receiver: Size) {
@@ -329,17 +329,17 @@ fn take_turns(edit ledger: Ledger) -> Bool {
 
   order = priority_order(ledger)
   var search = Search(ledger, order), unplaced = List<Size>()
-  for turn, request in order {
+  for position, request in order {
     invariant ledger.keeps_places_of(old ledger) and search.fits(ledger)
     invariant every each in unplaced {
-      order[..turn].has(each)
+      order[..position].has(each)
         and ledger.is_settled(ledger.entries[each])
         and had_its_turn(ledger, each)
     }
 
     invariant every each, entry in ledger.entries {
       if entry.terms.promise is none and not (old ledger).is_placed(each) {
-        order[..turn].has(each) == (entry.mass is not none or unplaced.has(each))
+        order[..position].has(each) == (entry.mass is not none or unplaced.has(each))
       }
     }
 
@@ -386,10 +386,10 @@ fn Search.blocks_an_anniversary(self, ledger: Ledger) -> Bool {
   false
 }
 
-type Turn = found_open | made_room | turned_away
+type TurnResult = found_open | made_room | turned_away
 
 // Places a request, or turns it away and changes nothing. `unplaced` were turned away before it.
-fn Search.take_turn(edit self, edit ledger: Ledger, request: Size, unplaced: [Size]) -> Turn {
+fn Search.take_turn(edit self, edit ledger: Ledger, request: Size, unplaced: [Size]) -> TurnResult {
   require not ledger.is_placed(request)
   proved require @fits(ledger) and ledger.entries[request].terms.promise is none
   proved require every each in unplaced {

@@ -1,4 +1,5 @@
-// What the planner proves about priority, in terms of the ledger.
+// What the planner proves about priority, in terms of the ledger. A turn is a request's chance to
+// be placed, and planner.stet gives them out.
 import ./fairness { goes_before }
 import ./ledger { Ledger }
 import ./promises { is_kept }
