@@ -1,9 +1,8 @@
 // Chooses a Mass for each request. The ledger enforces the rules, and this decides who goes first
 // and which of the allowed Masses is best.
-import ./calendar { Mass }
-import ./ledger { Entry, Ledger, load, traded }
+import ./ledger { Entry, Ledger, traded }
 import ./promises { has_only_promises, is_kept }
-import ./request { Terms }
+import ./ranking { Choices, are_ranked, best_open, place_directly, rank_masses }
 import ./priority_lemmas {
   anniversaries_had_their_turns, blocks_no_anniversary, had_its_turn, is_ahead, is_finished,
   is_ready_for_a_round, settles_anniversaries, turns_of_anniversaries_stand, turns_stand,
@@ -25,115 +24,8 @@ fn priority_order(ledger: Ledger) -> List<Size> {
   })
 }
 
-// The Masses that a donor would accept, best first: the nearest date, then the time that was asked
-// for, then one that isn't popular, which spares the family's share, and then the earliest.
-fn choices_for(terms: Terms, masses: [Mass]) -> List<Size> {
-  claim are_choices(result, terms, masses)
-
-  var choices = List<Size>()
-  for at, mass in masses {
-    if terms.accepts(mass.slot) { choices.push(at) }
-  }
-
-  choices.sorted_by(at => {
-    slot = masses[at].slot
-    (
-      terms.days_from_wish(slot.date),
-      not terms.is_preferred_time(slot.time),
-      masses[at].is_popular,
-      (slot.date, slot.time, slot.place[..]),
-    )
-  })
-}
-
-spec fn are_choices(choices: [Size], terms: Terms, masses: [Mass]) -> Bool {
-  opaque
-  every at, mass in masses {
-    if terms.accepts(mass.slot) { choices.has(at) }
-  }
-    and every at in choices { at < masses.size }
-    and every rank, at in choices {
-      every better in choices[..rank] { not is_nearer(masses[at], masses[better], terms) }
-    }
-}
-
-// Whether `a` meets a donor's wish better than `b`, by the order in NOTES.md.
-spec fn is_nearer(a: Mass, b: Mass, terms: Terms) -> Bool {
-  a_days = (a.slot.date.day_number() - terms.date.day_number()).abs()
-  b_days = (b.slot.date.day_number() - terms.date.day_number()).abs()
-  if a_days != b_days { return a_days < b_days }
-  if (terms.time == a.slot.time) != (terms.time == b.slot.time) { return terms.time == a.slot.time }
-  if a.is_popular != b.is_popular { return b.is_popular }
-  a.slot.date < b.slot.date or (a.slot.date == b.slot.date and a.slot.time < b.slot.time)
-}
-
-// This Mass is open and no other open one is better. A Mass alone is better than any shared one.
-spec fn is_best(ledger: Ledger, terms: Terms, mass: Int) -> Bool {
-  is_empty = load(ledger.entries, mass) == 0
-  ledger.is_open(terms, mass) and every at, other in ledger.masses {
-    if ledger.is_open(terms, at) {
-      if (load(ledger.entries, at) == 0) == is_empty {
-        not is_nearer(other, ledger.masses[mass], terms)
-      } else {
-        is_empty
-      }
-    }
-  }
-}
-
-// The best of the choices that the request can have. A Mass of its own comes before a shared one.
-fn best_open(ledger: Ledger, request: Size, choices: [Size]) -> Size? {
-  require request < ledger.entries.size
-
-  spec asked = ledger.entries[request].terms
-  claim if asked.promise is none and are_choices(choices, asked, ledger.masses) {
-    if result is some(mass) { is_best(ledger, asked, mass) } else { ledger.has_nothing_for(asked) }
-  }
-
-  var shared: Size? = none
-  for rank, mass in choices {
-    invariant if asked.promise is none {
-      choices[..rank].first_where(each => ledger.is_open(asked, each)) == shared
-        and every each in choices[..rank] {
-          not ledger.is_open(asked, each) or load(ledger.entries, each) > 0
-        }
-    }
-
-    if ledger.refusal(request, mass) is not none { continue }
-    if ledger.requests_at[mass].is_empty() { return mass }
-    if shared is none { shared = mass }
-  }
-
-  shared
-}
-
-// Returns false if none of the choices is open.
-fn place_directly(edit ledger: Ledger, request: Size, choices: [Size]) -> Bool {
-  require not ledger.is_placed(request)
-
-  spec asked = (old ledger).entries[request].terms
-  claim ledger.adds(request, result, old ledger)
-  claim if not result { identical(ledger, old ledger) }
-  claim if asked.promise is none and are_choices(choices, asked, ledger.masses) {
-    if ledger.entries[request].mass is some(mass) {
-      is_best(old ledger, asked, mass)
-    } else {
-      ledger.has_nothing_for(asked)
-    }
-  }
-
-  claim every terms: Terms {
-    if (old ledger).has_nothing_for(terms) { ledger.has_nothing_for(terms) }
-  }
-
-  mass = best_open(ledger, request, choices) else return false
-  if ledger.place(request, mass) is not none { panic("the ledger said that this Mass was open") }
-  true
-}
-
 // What the search for room keeps about the requests.
 type Search {
-  choices: List<List<Size>>,
   positions: List<Size>,  // Where each request stands in the order of priority, from 0.
   // The requests that have been asked to step aside, or tried in a chain, since anyone last moved.
   // Skipping them keeps a full calendar from being searched again for each one that doesn't fit.
@@ -152,27 +44,16 @@ fn question(ledger: Ledger, rival: Size, request: Size) -> Question {
   }
 }
 
-spec fn Search.fits(self, ledger: Ledger) -> Bool {
-  @choices.size == ledger.entries.size
-    and every i, entry in ledger.entries { are_choices(@choices[i], entry.terms, ledger.masses) }
-}
-
-fn Search.new(ledger: Ledger, order: [Size]) -> Search {
-  claim result.fits(ledger)
-
+fn Search.new(order: [Size]) -> Search {
   var positions = List<Size>.filled(order.size, 0)
   for position, request in order { positions[request] = position }
-
-  // Direction marks mustn't decide between two churches at one hour.
-  masses = ledger.masses.map(mass => Mass { ..mass, slot: mass.slot.unmarked() })
-  choices = ledger.entries.map(entry => choices_for(entry.terms, masses))
-  Search { choices, positions }
+  Search { positions }
 }
 
-// The requests that might give up a Mass to this one. Those that came last are asked first.
-fn Search.rivals(self, ledger: Ledger, request: Size, is_new: fn(Size) -> Bool) -> List<Size> {
+// The requests that might give up one of these Masses. Those that came last are asked first.
+fn Search.rivals(self, ledger: Ledger, wanted: [Size], is_new: fn(Size) -> Bool) -> List<Size> {
   var rivals = List<Size>()
-  for mass in @choices[request] {
+  for mass in wanted {
     for rival in ledger.requests_at[mass] {
       if is_new(rival) { rivals.push(rival) }
     }
@@ -231,17 +112,19 @@ spec fn retraced(entries: [Entry], chain: [Size], count: Int) -> [Entry] {
 }
 
 // Gives a request the Mass of another that can move to an open one, or returns false.
-fn Search.move_one(edit self, edit ledger: Ledger, request: Size) -> Bool {
+fn Search.move_one(edit self, edit ledger: Ledger, choices: Choices, request: Size) -> Bool {
   require not ledger.is_placed(request)
 
-  claim ledger.adds(request, result, old ledger) and @choices == old @choices
+  claim ledger.adds(request, result, old ledger)
   claim result or ledger.entries == old ledger.entries
 
-  for rival in @rivals(ledger, request, each => not @asked.has(question(ledger, each, request))) {
+  rivals =
+    @rivals(ledger, choices[request], each => not @asked.has(question(ledger, each, request)))
+  for rival in rivals {
     invariant ledger.continues(old ledger) and ledger.entries == old ledger.entries
 
     if not ledger.hand_over(rival, request) { continue }
-    if place_directly(edit ledger, rival, @choices[rival]) { return true }
+    if place_directly(edit ledger, rival, choices[rival]) { return true }
     repeat_hand_over(edit ledger, request, rival)
     _ = @asked.add(question(ledger, rival, request))
   }
@@ -252,10 +135,10 @@ fn Search.move_one(edit self, edit ledger: Ledger, request: Size) -> Bool {
 // Places a request at the head of a chain, in which each takes the Mass of the next and the last
 // finds an open one, or returns false. The search is breadth first, so that it moves few people. It
 // tries a request in just one chain, so under a family limit or sharing it can miss another.
-fn Search.move_several(edit self, edit ledger: Ledger, request: Size) -> Bool {
+fn Search.move_several(edit self, edit ledger: Ledger, choices: Choices, request: Size) -> Bool {
   require not ledger.is_placed(request)
 
-  claim ledger.adds(request, result, old ledger) and @choices == old @choices
+  claim ledger.adds(request, result, old ledger)
   claim result or ledger.entries == old ledger.entries
 
   var chains = Deque<List<Size>>()
@@ -266,10 +149,10 @@ fn Search.move_several(edit self, edit ledger: Ledger, request: Size) -> Bool {
 
     follow(edit ledger, chain)
     last = chain[chain.size - 1]
-    if place_directly(edit ledger, last, @choices[last]) { return true }
+    if place_directly(edit ledger, last, choices[last]) { return true }
 
     spec wound = ledger.entries
-    for rival in @rivals(ledger, last, each => not @tried.has(each)) {
+    for rival in @rivals(ledger, choices[last], each => not @tried.has(each)) {
       invariant ledger.continues(old ledger) and ledger.entries == wound
 
       if chain.has(rival) or not ledger.hand_over(rival, last) { continue }
@@ -285,13 +168,14 @@ fn Search.move_several(edit self, edit ledger: Ledger, request: Size) -> Bool {
 }
 
 // Places a request by moving others within their own wishes, or returns false and moves nobody.
-fn Search.make_room(edit self, edit ledger: Ledger, request: Size) -> Bool {
+fn Search.make_room(edit self, edit ledger: Ledger, choices: Choices, request: Size) -> Bool {
   require not ledger.is_placed(request)
 
-  claim ledger.adds(request, result, old ledger) and @choices == old @choices
+  claim ledger.adds(request, result, old ledger)
   claim result or ledger.entries == old ledger.entries
 
-  if not @move_one(edit ledger, request) and not @move_several(edit ledger, request) {
+  if not @move_one(edit ledger, choices, request)
+      and not @move_several(edit ledger, choices, request) {
     return false
   }
 
@@ -328,9 +212,10 @@ fn take_turns(edit ledger: Ledger) -> Bool {
   claim if result { is_finished(ledger) }
 
   order = priority_order(ledger)
-  var search = Search(ledger, order), unplaced = List<Size>()
+  choices = rank_masses(ledger)
+  var search = Search(order), unplaced = List<Size>()
   for position, request in order {
-    invariant ledger.keeps_places_of(old ledger) and search.fits(ledger)
+    invariant ledger.keeps_places_of(old ledger) and are_ranked(choices, ledger)
     invariant every each in unplaced {
       order[..position].has(each)
         and ledger.is_settled(ledger.entries[each])
@@ -345,7 +230,7 @@ fn take_turns(edit ledger: Ledger) -> Bool {
 
     if ledger.entries[request].terms.promise is not none or ledger.is_placed(request) { continue }
     spec before = ledger
-    how = search.take_turn(edit ledger, request, unplaced)
+    how = take_turn(edit ledger, choices, edit search, request, unplaced)
     proof turns_stand(before, ledger)
     proof turns_stand(old ledger, ledger)
     if how is :turned_away {
@@ -354,18 +239,18 @@ fn take_turns(edit ledger: Ledger) -> Bool {
       unplaced.push(request)
     } else if how is :made_room
         and ledger.entries[request].terms.is_ordinary()
-        and search.blocks_an_anniversary(ledger) {
+        and blocks_an_anniversary(ledger, choices) {
       return false
     }
   }
 
-  not search.blocks_an_anniversary(ledger)
+  not blocks_an_anniversary(ledger, choices)
 }
 
 // Whether an anniversary that has no Mass could have one if it weren't for the ordinary requests.
 // That can come about when one of them makes another anniversary change its hour.
-fn Search.blocks_an_anniversary(self, ledger: Ledger) -> Bool {
-  proved require @fits(ledger)
+fn blocks_an_anniversary(ledger: Ledger, choices: Choices) -> Bool {
+  proved require are_ranked(choices, ledger)
 
   claim result or blocks_no_anniversary(ledger)
 
@@ -380,7 +265,7 @@ fn Search.blocks_an_anniversary(self, ledger: Ledger) -> Bool {
       continue
     }
 
-    if best_open(cleared, request, @choices[request]) is not none { return true }
+    if best_open(cleared, request, choices[request]) is not none { return true }
   }
 
   false
@@ -389,14 +274,20 @@ fn Search.blocks_an_anniversary(self, ledger: Ledger) -> Bool {
 type TurnResult = found_open | made_room | turned_away
 
 // Places a request, or turns it away and changes nothing. `unplaced` were turned away before it.
-fn Search.take_turn(edit self, edit ledger: Ledger, request: Size, unplaced: [Size]) -> TurnResult {
+fn take_turn(
+  edit ledger: Ledger,
+  choices: Choices,
+  edit search: Search,
+  request: Size,
+  unplaced: [Size],
+) -> TurnResult {
   require not ledger.is_placed(request)
-  proved require @fits(ledger) and ledger.entries[request].terms.promise is none
+  proved require are_ranked(choices, ledger) and ledger.entries[request].terms.promise is none
   proved require every each in unplaced {
     each < ledger.entries.size and ledger.is_settled(ledger.entries[each])
   }
 
-  claim ledger.keeps_places_of(old ledger) and @fits(ledger)
+  claim ledger.keeps_places_of(old ledger) and are_ranked(choices, ledger)
   claim if result is not :turned_away {
     ledger.is_placed(request)
   } else {
@@ -410,16 +301,17 @@ fn Search.take_turn(edit self, edit ledger: Ledger, request: Size, unplaced: [Si
 
   claim every each in unplaced { ledger.is_settled(ledger.entries[each]) }
 
-  if place_directly(edit ledger, request, @choices[request]) { return :found_open }
-  if not @make_room(edit ledger, request) { return :turned_away }
-  @offer_again(edit ledger, unplaced)
+  if place_directly(edit ledger, request, choices[request]) { return :found_open }
+  if not search.make_room(edit ledger, choices, request) { return :turned_away }
+  offer_again(edit ledger, choices, unplaced)
   :made_room
 }
 
 // A move can free a family's share, or open a Mass to sharing. Those who were turned away have the
 // first claim on that.
-fn Search.offer_again(self, edit ledger: Ledger, unplaced: [Size]) {
-  proved require @fits(ledger) and every request in unplaced { request < ledger.entries.size }
+fn offer_again(edit ledger: Ledger, choices: Choices, unplaced: [Size]) {
+  proved require are_ranked(choices, ledger)
+    and every request in unplaced { request < ledger.entries.size }
 
   claim ledger.keeps_places_of(old ledger)
   claim every i, entry in ledger.entries {
@@ -429,6 +321,6 @@ fn Search.offer_again(self, edit ledger: Ledger, unplaced: [Size]) {
   claim every request in unplaced { ledger.is_settled(ledger.entries[request]) }
 
   for request in unplaced {
-    if not ledger.is_placed(request) { _ = place_directly(edit ledger, request, @choices[request]) }
+    if not ledger.is_placed(request) { _ = place_directly(edit ledger, request, choices[request]) }
   }
 }

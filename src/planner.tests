@@ -1,6 +1,6 @@
-import ./calendar { Slot }
+import ./calendar { Mass, Slot }
 import ./policy { Policy }
-import ./request { Family }
+import ./request { Family, Terms }
 import ./samples { asks, date, in_march, mass, oclock, popular, sharer, sharing, slot, strict }
 
 fn seats(masses: [Mass], requests: [Terms], policy: Policy = strict()) -> List<Slot?> {
