@@ -28,7 +28,7 @@ pub type Ledger {
     if entry.mass is some(mass) {
       mass < @masses.size
         and entry.terms.accepts(@masses[mass].slot)
-        and is_due(entry.terms, @masses[mass].slot, @today, @through)
+        and may_be_given(entry.terms, @masses[mass].slot, @today, @through)
     }
   }
   // No Mass has more intentions than the policy allows, unless it's exempt.
@@ -54,7 +54,7 @@ pub type Ledger {
     (@shares_used.get(share) else 0) == use_of(share, @entries, @masses, @policy.family_limit.per)
   }
 
-spec fn is_due(terms: Terms, slot: Slot, today: Date, through: Date) -> Bool {
+spec fn may_be_given(terms: Terms, slot: Slot, today: Date, through: Date) -> Bool {
   promise = terms.promise else return slot.date > today and terms.date <= through
   promise.decision == :mass(slot)
 }

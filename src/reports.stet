@@ -19,42 +19,51 @@ fn is_later(book: Book, at: Size) -> Bool {
     and book.outcomes[at] is :waiting(:beyond_schedule)
 }
 
+// The claims' own account of `is_later`, kept apart so that one slip can't change both.
+pub spec fn counts_as_later(book: Book, at: Int) -> Bool {
+  (book.parish.requests.get(at)?.in_series?.number else 1) > 1
+    and book.outcomes.get(at) is some(:waiting(:beyond_schedule))
+}
+
 // Whether a request was decided on or after this date. One that is waiting is always current.
 fn is_current(book: Book, request: Size, since: Date?) -> Bool {
   require request < book.outcomes.size
 
-  claim result == is_due(book, request, since)
+  claim result == counts_as_current(book, request, since)
 
   promise = book.promise_for(request) else return true
   promise.made >= (since else return true)
 }
 
-// A request is left out of a report only if `since` is later than the day that it was decided.
-pub spec fn is_due(book: Book, at: Int, since: Date?) -> Bool {
+// The claims' own account of `is_current`. A request is left out of a report only if `since` is
+// later than the day that it was decided.
+pub spec fn counts_as_current(book: Book, at: Int, since: Date?) -> Bool {
   first = since else return true
   decided = book.parish.requests.get(at)?.terms.promise?.made else book.today
   book.outcomes.get(at) is some(:waiting(_)) or decided >= first
 }
 
 // The positions of one row's Masses that its letter lists, among the first `count` requests.
-pub spec fn due_in_row(id: Str, book: Book, since: Date?, count: Int) -> [Int] {
+pub spec fn current_in_row(id: Str, book: Book, since: Date?, count: Int) -> [Int] {
   range_list(0, count).filter(
     at => book.parish.requests.get(at) is some(request)
       and request.row_id() == id
-      and is_due(book, at, since)
+      and counts_as_current(book, at, since)
   )
 }
 
-// The row of a Mass that is due, and isn't a Later one.
+// The row of a Mass that is current, and isn't a Later one.
 pub spec fn row_to_write_to(book: Book, at: Int, since: Date?) -> Str? {
   request = try book.parish.requests.get(at)
-  can_wait = (request.in_series?.number else 1) > 1
-    and book.outcomes.get(at) is some(:waiting(:beyond_schedule))
-  if is_due(book, at, since) and not can_wait { request.row_id() } else { none }
+  if counts_as_current(book, at, since) and not counts_as_later(book, at) {
+    request.row_id()
+  } else {
+    none
+  }
 }
 
-// The position of the first such Mass in each row that has one, in order.
-pub spec fn due_a_letter(book: Book, since: Date?) -> [Int] {
+// For each row that gets a letter, in order, the position of its first Mass that calls for one.
+pub spec fn letter_starts(book: Book, since: Date?) -> [Int] {
   range_list(0, book.outcomes.size).filter(
     at => row_to_write_to(book, at, since) is some(id)
       and every earlier in 0..at { row_to_write_to(book, earlier, since) != id }
@@ -135,12 +144,14 @@ pub fn confirmation(book: Book, at: Size) -> Text {
 // The positions of the Masses that are waiting, or were decided on or after `since`, by their row.
 fn current_by_row(book: Book, since: Date?) -> Map<Text, List<Size>> {
   claim every id: Text {
-    (result.get(id) else []) == due_in_row(id, book, since, book.outcomes.size)
+    (result.get(id) else []) == current_in_row(id, book, since, book.outcomes.size)
   }
 
   var rows = Map<Text, List<Size>>()
   for at, request in book.parish.requests {
-    invariant every id: Text { (rows.get(id) else []) == due_in_row(id, book, since, at) }
+    invariant every id: Text {
+      (rows.get(id) else []) == current_in_row(id, book, since, at)
+    }
 
     if is_current(book, at, since) { rows.get_or_insert(request.row_id(), []).push(at) }
   }
@@ -148,11 +159,11 @@ fn current_by_row(book: Book, since: Date?) -> Map<Text, List<Size>> {
   rows
 }
 
-// The letters for the rows with such a Mass, unless those are all Later ones.
+// A letter for each row that has a current Mass, unless its current Masses are all Later ones.
 fn letters_since(book: Book, since: Date?) -> List<Text> {
-  // Each of those rows gets one letter, which is about its own Masses that are due.
-  claim result.size == due_a_letter(book, since).size
-  claim every i, at in due_a_letter(book, since) {
+  // Each of those rows gets one letter, which is about its own current Masses.
+  claim result.size == letter_starts(book, since).size
+  claim every i, at in letter_starts(book, since) {
     current_by_row(book, since).get(book.parish.requests[at].row_id()) is some(listed)
       and result[i] == letter(book, listed)
   }
@@ -183,7 +194,7 @@ pub fn forwarded(book: Book, since: Date? = none) -> List<Request> {
 
   // Each forwarded request is listed once, and no other is.
   spec listed = range_list(0, book.outcomes.size)
-    .filter(at => book.outcomes.get(at) is some(:forwarded) and is_due(book, at, since))
+    .filter(at => book.outcomes.get(at) is some(:forwarded) and counts_as_current(book, at, since))
   claim result.size == listed.size
     and every i, at in listed { result[i] == book.parish.requests[at] }
 

@@ -268,7 +268,7 @@ test "the overview has each Mass of a series once, and the Later ones last" (see
   }
 }
 
-test "a series' letter has just its due Masses, and isn't written for Later ones alone" (
+test "a series' letter has just its current Masses, and isn't written for Later ones alone" (
   seed: u32,
 ) {
   for book in books_with_series(seed) {
@@ -278,10 +278,10 @@ test "a series' letter has just its due Masses, and isn't written for Later ones
       var letters = confirmations(book, since).split_text("Dear ").list()
       _ = letters.remove(0)
       for row in rows {
-        due = row.filter(
+        current = row.filter(
           at => book.outcomes[at] is :waiting(_) or not is_older(book, requests[at], since)
         )
-        if due.all(at => needs_no_attention(book, at)) { continue }
+        if current.all(at => needs_no_attention(book, at)) { continue }
         text = letters.remove(0)
         expect text.starts_with("{requests[row[0]].donor},\n") and text.count("Intention") == 1
         whole = row.sum(at => requests[at].offering)
@@ -289,7 +289,7 @@ test "a series' letter has just its due Masses, and isn't written for Later ones
         if row.size == 1 { continue }
         expect text.contains("for {row.size} Masses ({requests[row[0]].id}): ")
         expect text.lines().filter(line => line.get(1) == '.').join("\n")
-          == due.map(at => "{at - row[0] + 1}. {sentences(book, at).join(" ")}").join("\n")
+          == current.map(at => "{at - row[0] + 1}. {sentences(book, at).join(" ")}").join("\n")
       }
 
       expect letters.is_empty()
