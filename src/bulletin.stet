@@ -34,7 +34,7 @@ pub fn listings(book: Book, first: Date, last: Date) -> List<Listing> {
 
   book.parish.schedule.masses
     .filter(mass => first <= mass.slot.date <= last)
-    .sorted_by(mass => mass.slot.unmarked())
+    .sorted_by(mass => (mass.slot.date, mass.slot.time, mass.slot.unmarked().place))
     .map(mass => Listing { mass, intentions: intentions.get(mass.slot) else [] })
 }
 

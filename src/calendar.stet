@@ -32,8 +32,6 @@ pub fn weekday_of(date: Date) -> Weekday {
 // one church leaves the place empty.
 pub data Slot { date: Date, time: TimeOfDay, place: Text = "" }
 
-Slot is Ordered  // by date, then time, then place
-
 // Two slots with the same key are one Mass, even if its place was typed in two ways.
 pub fn Slot.key(self) -> Slot { Slot { date: @date, time: @time, place: names.key(@place) } }
 
