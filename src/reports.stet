@@ -133,12 +133,28 @@ fn letter(book: Book, listed: [Size]) -> Text {
 pub fn confirmation(book: Book, at: Size) -> Text {
   request = book.parish.requests[at]
   if request.in_series is none { return letter(book, [at]) }
-  var listed = List<Size>()
-  for each, other in book.parish.requests {
-    if other.row_id() == request.row_id() { listed.push(each) }
+  rows = group_by_row(book, each => book.parish.requests[each].row_id() == request.row_id())
+  letter(book, rows.get(request.row_id()) else panic("a Mass is in its own row"))
+}
+
+// The positions of the Masses that pass a test, by their row's id.
+fn group_by_row(book: Book, is_wanted: fn(Size) -> Bool) -> Map<Text, List<Size>> {
+  claim every id: Text {
+    (result.get(id) else []) == range_list(0, book.outcomes.size)
+      .filter(at => book.parish.requests[at].row_id() == id and is_wanted(at))
   }
 
-  letter(book, listed)
+  var rows = Map<Text, List<Size>>()
+  for at, request in book.parish.requests {
+    invariant every id: Text {
+      (rows.get(id) else []) == range_list(0, at)
+        .filter(each => book.parish.requests[each].row_id() == id and is_wanted(each))
+    }
+
+    if is_wanted(at) { rows.get_or_insert(request.row_id(), []).push(at) }
+  }
+
+  rows
 }
 
 // The positions of the Masses that are waiting, or were decided on or after `since`, by their row.
@@ -147,16 +163,7 @@ fn current_by_row(book: Book, since: Date?) -> Map<Text, List<Size>> {
     (result.get(id) else []) == current_in_row(id, book, since, book.outcomes.size)
   }
 
-  var rows = Map<Text, List<Size>>()
-  for at, request in book.parish.requests {
-    invariant every id: Text {
-      (rows.get(id) else []) == current_in_row(id, book, since, at)
-    }
-
-    if is_current(book, at, since) { rows.get_or_insert(request.row_id(), []).push(at) }
-  }
-
-  rows
+  group_by_row(book, at => is_current(book, at, since))
 }
 
 // A letter for each row that has a current Mass, unless its current Masses are all Later ones.
