@@ -24,10 +24,11 @@
 - After anniversaries, requests go by the date received, and then by their order in the list.
 - A Mass alone on a nearby date comes before a shared one on the date that was asked for.
 - Otherwise a request gets the nearest date that is open, whether it moves by days or by weeks. Ties
-  go to the time that was asked for, then to a Mass that isn't popular, and then to the earlier Mass.
+  go to the time that was asked for, then to a Mass that isn't popular, and then to the earlier one.
 - A request with no promise yet may be moved, within its donor's wishes, for a later one that would
   otherwise get nothing. Of several who could move, the last to ask is tried first. Only an ordinary
-  request can lose its place altogether, and only when a move lets a waiting anniversary in.
+  request, one that is neither promised nor an anniversary, can lose its place altogether, and only
+  when a move lets a waiting anniversary in.
 - Room is made by moving one request out of a Mass for one coming in. Nobody changes hour or date
   just to free a family's share or to empty a shared Mass, even for an anniversary.
 - If one request can step aside at a later one's turn, it does. Under a family limit or sharing, a
@@ -91,8 +92,8 @@
   still printed as one, unless it has only direction marks, so the bulletin prints `[ ]` for a place
   of only spaces.
 - Direction marks are left out in printing, and not in reading. So a mark is part of an id and of a
-  promise's place, and `release` needs the id as it is in requests.csv, mark and all. A date, a time,
-  a number or a "yes" with one in it is refused, with its line.
+  promise's place, and `release` needs the id as it is in requests.csv, mark and all. A date, a
+  time, a number or a "yes" with one in it is refused, with its line.
 - Several ditto marks on a line can spread a lost row over several cells. So a row's cells that both
   begin and end with a comma or a line break also count as one, for README's limit on a cell.
 - A ditto mark that runs on to a later line's quoted cell is refused with its own line.

@@ -1,41 +1,111 @@
 # The Parish Intention Book
 
-A library, with a small command, that places requests for Mass intentions in a parish's calendar.
-Anniversaries go first, flexible requests move to nearby dates or by whole weeks, and each family
-gets a limited share of the popular Masses. A family can ask once for a Mass every week, month or
-year. It writes bulletin listings, confirmations, and a list of the requests that may be sent
-elsewhere. [NOTES.md](NOTES.md) has the finer rules.
+Parishioners ask that a Mass be offered for someone, and many want the same Sunday. This program
+gives each request a Mass, lists it to be sent elsewhere if its donor agreed, or shows that it is
+waiting. Anniversaries go first, flexible requests move to nearby dates, and each family gets a
+limited share of the popular Masses. It then writes the bulletin, the letters to the donors and the
+list of requests to send elsewhere.
 
-## The command
+It is a command for the parish office, and a library for the parish website.
+[NOTES.md](NOTES.md) has the finer rules.
 
-Build it with `stet build`, which writes tmp/main. Then try it on a copy of the example parish:
+## An example
 
-    cp tmp/main tmp/intentions
-    cp -r example tmp/parish
-    tmp/intentions plan tmp/parish --today 2027-01-07
-    tmp/intentions record tmp/parish --today 2027-01-07
-    tmp/intentions bulletin tmp/parish --from 2027-03-07 --through 2027-03-13
-    tmp/intentions confirmations tmp/parish --since 2027-01-07
-    tmp/intentions forwarding tmp/parish --since 2027-01-07
-    tmp/intentions release tmp/parish R1
+A parish is a folder with two files. parish.json has the Mass schedule and the pastor's policies,
+and requests.csv has a row for each request. Build the command, and plan a copy of the example
+parish. `--today` stands in for the machine's date, so that you get the same answer on any day.
 
-`plan` shows what becomes of every request, with the waiting ones first. `record` saves those
-decisions in the folder's promises.json, and later plans keep them. Until then, a report is headed
-DRAFT. `release` takes back one promise, as when a Mass is canceled. `--since` leaves out what was
-recorded before a date, and `--today` stands in for the machine's date.
+```sh
+stet build
+cp tmp/main tmp/intentions
+cp -r example tmp/parish
+tmp/intentions plan tmp/parish --today 2027-01-07
+```
 
-The pastor can change a policy at any time. A promised Mass counts as celebrated once its date is
-today or earlier, and then stands under any policy, though it still counts toward its family's
-share. If a promise for a later Mass doesn't fit the new policy, the book is refused, and the
-message names that promise. So it is if a change to the schedule or to a request breaks a promise.
-Undo the change, or release the promise.
+```text
+DRAFT: 6 new decisions may change until you run `intentions record`.
 
-Text pasted from a phone can hold invisible direction marks: U+061C, U+200E, U+200F, U+202A to
-U+202E, and U+2066 to U+2069. Every report is printed as if they hadn't been typed, and text that
-can't be blank is refused if it has only these and spaces.
+Waiting: 1
+  R4: In thanksgiving, from Ada Okafor
+    Waiting for Sunday, March 7, 2027: no Mass that was asked for has room
+
+Forwarded: 1
+  R7: The Murphy family, from Kate Murphy
+    To be sent elsewhere
+
+Placed: 5
+  R1: † John Murphy, from Kate Murphy
+    Monday, March 8, 2027 at 8:00 AM, moved from Sunday, March 7, 2027 at 10:00 AM
+  R2: † Minh Nguyen, from Lan Nguyen
+    Sunday, March 7, 2027 at 10:00 AM
+  R3: † Nora Murphy, from Sean Murphy
+    Saturday, March 13, 2027 at 5:00 PM
+  R5: For the health of Paolo Rossi, from Gina Rossi
+    Wednesday, March 10, 2027 at 8:00 AM
+  R6: † Maria Kowalska, from Jan Kowalski
+    Wednesday, March 10, 2027 at 8:00 AM
+```
+
+R2 is an anniversary, so it has the Sunday Mass, and R1 moves to Monday as its donor allowed. R7 is
+forwarded because R3 has used the Murphys' one popular Mass for March. R5 and R6 agreed to share.
+
+## The office's routine
+
+1. **Add requests.** Give each new request a row in requests.csv, and keep the old rows.
+2. **Plan.** Run `plan`, as above, and see who is waiting. It saves nothing, so you can mend a row
+   and run it again.
+3. **Record.** `record` saves the decisions as promises in the folder's promises.json, and later
+   plans keep them. Until then, every report is headed DRAFT.
+4. **Print.** `bulletin` lists the Masses and their intentions, and names no donor or offering.
+   `confirmations` writes the letters, and `forwarding` lists the requests to send elsewhere. With
+   `--since`, those two leave out what was recorded before that date.
+
+```sh
+tmp/intentions record tmp/parish --today 2027-01-07
+tmp/intentions bulletin tmp/parish --from 2027-03-07 --through 2027-03-10 --today 2027-01-07
+```
+
+```text
+Recorded 6 new decisions.
+Sunday, March 7, 2027
+   8:00 AM  The people of the parish
+  10:00 AM  † Minh Nguyen
+
+Monday, March 8, 2027
+   8:00 AM  † John Murphy
+
+Wednesday, March 10, 2027
+   8:00 AM  Shared Mass: For the health of Paolo Rossi; † Maria Kowalska
+```
+
+The other two reports are printed in the same way:
+
+```sh
+tmp/intentions confirmations tmp/parish --since 2027-01-07 --today 2027-01-07
+tmp/intentions forwarding tmp/parish --since 2027-01-07 --today 2027-01-07
+```
 
 The exit code is 1 for a mistake in a file, 2 for a wrong command line or a file that can't be read
 or saved, and 3 if output was lost.
+
+### When something changes
+
+If a change to the schedule, the policy or a request breaks a promise, as when a Mass is canceled,
+the book is refused and the message names that promise. Undo the change, or take the promise back,
+so that its request is planned afresh:
+
+```sh
+tmp/intentions release tmp/parish R1
+```
+
+A letter after a release doesn't mention the earlier promise, so tell the donor yourself. A
+forwarded request stays forwarded when its date is edited, until it's released.
+
+The pastor can change a policy at any time. A promised Mass counts as celebrated once its date is
+today or earlier, and then stands under any policy, though it still counts toward its family's
+share. A promise for a later Mass has to fit the new policy.
+
+## The files
 
 ### parish.json
 
@@ -54,6 +124,9 @@ A Mass may also be `popular`, have a `place`, or be `reserved_for` an intention 
 A blank `reserved_for` is refused, and so is a `through` that comes before its `from`. So is a
 special Mass with no `place` if, after cancellations, there are weekly Masses at its date and time
 and all of them name a place.
+
+A special Mass takes neither the reservation nor the popularity of the one that it replaces, so
+write those again if they still apply. An exception that matches no family is ignored.
 
 Make the schedule cover the whole period of the family limit: through December 31, say, for a limit
 by the year. An anniversary beyond the schedule holds no share, so its family's ordinary requests
@@ -78,15 +151,12 @@ spaces, hyphens or underscores is refused, and the message gives the right spell
 | `offering` | An amount such as 10.00, or empty. It's only printed |
 | `repeats`, `masses` | For a series: weekly, monthly or yearly, and from 2 to 120. Otherwise both are empty or absent |
 
+A yes/no cell also takes true and false.
+
 Don't use ditto marks ("), since in CSV two of them join their lines into one row. A quoted cell may
 have several lines, but the list is refused if any cell, even in an ignored column, has a line
 break, a date such as 2027-03-03 and at least as many commas as the heading line. The message names
 the line where that row begins.
-
-Names are one family if they differ only in case, spacing, invisible characters or the shape of an
-apostrophe or a hyphen, and i, I, ı and İ count as one letter. Otherwise a family's name must be
-spelled one way, or each spelling gets a share: Nunez isn't Núñez. The same goes for the exceptions
-and the places in parish.json.
 
 With `may_move_weeks` of 2, a request for a Sunday may have that Sunday, or the one that is one or
 two weeks before or after it, and no day in between. A Saturday vigil isn't a Sunday. It works in
@@ -95,19 +165,33 @@ anniversary can have neither.
 
 ### A series
 
-A row with `repeats` and `masses` asks for its first Mass on `date`, and the rest are counted from
-that date. Each is a request of its own, named R1, R1/2, R1/3 and so on, and has an equal part of
-the offering. `may_move_days` can be at most 3 in a weekly series, 13 in a monthly one and 182 in a
-yearly one, and `may_move_weeks` at most 0, 1 and 26. In a monthly or yearly series, `time` is for
-the first Mass alone, and a Mass that moves by weeks keeps the day of the week of its own date.
+A family can ask once for a Mass every week, month or year. A row with `repeats` and `masses` asks
+for its first Mass on `date`, and the rest are counted from that date. Each is a request of its own,
+named R1, R1/2, R1/3 and so on, and has an equal part of the offering. `may_move_days` can be at
+most 3 in a weekly series, 13 in a monthly one and 182 in a yearly one, and `may_move_weeks` at most
+0, 1 and 26. In a monthly or yearly series, `time` is for the first Mass alone, and a Mass that
+moves by weeks keeps the day of the week of its own date. So a monthly or yearly series that begins
+on a Sunday doesn't stay on Sundays.
 
-`plan` lists the Masses after the first that wait for the schedule to reach them in a last section,
-Later. They need no attention, and are planned like any other once you extend the schedule. A series
-gets one letter, with a line for each Mass. A promised request can become a series, and a series can
-grow, but to shorten one past a promise you first have to release that Mass by its name.
+`plan` has a last section, Later, for the Masses after the first that wait because the schedule
+doesn't reach all their dates. They need no attention, and are planned like any other once you
+extend the schedule. A series gets one letter, with a line for each Mass. A promised request can
+become a series, and a series can grow, but to shorten one past a promise you first have to release
+that Mass by its name.
 
 When a series grows or shrinks, its offering is divided again, even if one part was already sent
 elsewhere. The office has to settle that difference by hand.
+
+### Names and pasted text
+
+Names are one family if they differ only in case, spacing, invisible characters or the shape of an
+apostrophe or a hyphen, and i, I, ı and İ count as one letter. Otherwise a family's name must be
+spelled one way, or each spelling gets a share: Nunez isn't Núñez. The same goes for the exceptions
+and the places in parish.json.
+
+Text pasted from a phone can hold invisible direction marks: U+061C, U+200E, U+200F, U+202A to
+U+202E, and U+2066 to U+2069. Every report is printed as if they hadn't been typed, and text that
+can't be blank is refused if it has only these and spaces.
 
 ## The library
 
@@ -145,98 +229,45 @@ Put them all in `parish.requests`, in order, in place of the one. Each has its o
 promise. `promises_file.Record.attach_to` hands stored promises out by id, and fails if one has lost
 its request, as when a series is shortened.
 
-## What is proved, and what is tested
+## What is proved, and what is only tested
 
-The proofs cover every run that ends without a panic. That the planner always ends, and has no
-panic, is only tested. So is which spellings count as one family or one place.
+`stet prove` checks the proofs, and `stet test --scripts` runs the tests. These things are proved of
+every book that the planner returns:
 
-### What a book never does
+- Each request is placed at one Mass, forwarded with its donor's permission, or waiting.
+- A request is placed only at a Mass that its donor accepts, and never at a reserved one. No two
+  Masses of a series are on the same day.
+- A Mass is shared only if all its donors agreed. Masses after today keep to the policy on sharing
+  and to each family's share.
+- Every promise is kept, and the offerings change no outcome.
 
-These are proved of every book that `book.plan` returns (src/rules.stet and src/book.stet):
+These are proved of the requests that have no promise yet:
 
-- Each request has exactly one outcome: placed at a Mass of the schedule, forwarded or waiting.
-- No Mass is in it twice, even under two spellings of its place.
-- A request is forwarded only if its donor agreed.
-- A Mass, past or future, is shared only if all of its donors agreed, and a reserved one takes no
-  request. A Mass after today is shared only within the policy's days of the week and number.
-- An anniversary or a fixed request is placed only on its date, and at its time if it names one. A
-  flexible one is placed only within its days. A new placement is always after today, and is never
-  made for a request whose own date is after the schedule's end.
-- A request that allows only whole weeks is placed only on the day of the week that it asked for,
-  and within those weeks.
-- A family that has a popular Mass after today is within its share, or its exception, for that
-  calendar month, quarter or year, counting its celebrated Masses.
-- A promise that is passed in is kept.
-- Changing the offerings changes no outcome.
+- A request goes without only if no Mass after today is open to it, or its date is beyond the
+  schedule. If it waits, it's given the reason that fits.
+- An anniversary goes without only if the promises and the other anniversaries leave no Mass open to
+  it. The planner checks this on every call, and places the other requests again if it isn't so.
+- Requests take their turns. One goes without only if the promises and the requests ahead of it
+  could be arranged so as to leave it no Mass, though another arrangement may have had room.
 
-### Who gets a Mass
+It's also proved that the planner refuses a parish only if it lists a Mass or an id twice or its
+promises can't all be kept, that the parts of a series' offering add up exactly, and that recording
+again changes no promise. `stet prove --list-claims` lists these claims and the smaller ones.
 
-These are proved too, of requests that have no promise yet (src/fairness.stet):
+The proofs say nothing of a run that panics or never ends, and it's only tested that there is none.
+These things are only tested too:
 
-- Nobody goes without while a Mass after today could take them as the book stands. The exception is
-  a request for a date after the schedule's end, which waits even if it could move to an open Mass.
-- No ordinary request is in an anniversary's way. An anniversary goes without only if the promises
-  and the other anniversaries, where they are in the book, leave no Mass open to it. The planner
-  checks this on every call, and places the ordinary requests again if it isn't so.
-- Requests take their turns: anniversaries, and then those that were received earliest. A request
-  goes without only if the promises and the requests ahead of it could be arranged so as to leave it
-  no Mass. Another arrangement may have had room, so it isn't proved that a later request never ends
-  up with a Mass that an earlier one wanted.
-- A request with no Mass is forwarded exactly when its donor agreed, its last date is after today
-  and within the schedule, and it accepts some Mass after today. Every such Mass is then full,
-  reserved or over its family's share. Otherwise it waits.
-- A waiting request is given the reason that fits: its last date has passed, is today or is beyond
-  the schedule, it accepts no Mass at all or none after today, or those that it accepts are full or
-  over its family's share. Days before the schedule begins count as having no Mass.
+- Parsing parish.json and requests.csv, refusing their mistakes, and turning the weekly pattern into
+  Masses.
+- Which spellings are one family or one place.
+- That requests are moved to make room only when needed, which ones move, and how much room is
+  found.
+- Which promise a refusal names, and the reason that it gives.
+- The printed text of every report.
+- Reading and saving promises.json, even through a crash or with another run beside it.
 
-It's also proved that when the planner looks for an open Mass, it finds the best by the order in
-NOTES.md: alone before shared, then the nearest date, and then the ties. A request may be moved
-from there to make room, and the move itself costs nobody a place.
+## Limits
 
-The rest of making room is only tested, against a plain model and on examples: that moves are made
-only when needed, whom they move, how much room they find, and that ordinary requests are placed
-again only for an anniversary's sake.
-
-### A series of Masses
-
-Everything above holds of each Mass of a series, going by that Mass's own date. So a monthly or
-yearly series that begins on a Sunday doesn't stay on Sundays, even if it allows only whole weeks.
-These are proved too (src/series.stet):
-
-- A series gives as many requests as it has Masses, each with its date and time, and with the row's
-  family, date received, anniversary, days or weeks to move and consents.
-- No book places two of them on the same day.
-- The parts of the offering add up to it exactly. They differ by a cent at most, and the larger ones
-  come first.
-- Neither the offering nor the length of the series changes a Mass's name or what the planner is
-  told about it.
-
-How the names are spelled, and that a book is never refused over a promise just because a series has
-grown, are only tested.
-
-### When a book is refused
-
-These are proved of `book.plan`:
-
-- A parish gets a book unless it lists a Mass or an id twice, or no book could keep its promises
-  within the rules above.
-- Whatever the policy and the order of the rows, a refusal never names a celebrated promise whose
-  Mass is still in the schedule, unreserved, asked for, and either its own or shared by consent.
-
-That the promise which is named is a broken one, and the reason that is given, are only tested.
-
-### From the files to the reports
-
-| Proved | Only tested |
-|-|-|
-| Each row of requests.csv becomes one request, or those of its series, with its dates, anniversary, days or weeks to move and consents. Its offering has no part in what the planner sees | Splitting the file into rows and cells, finding each column, reading a date, time, amount or "yes", and which mistakes are refused, ditto marks and slips in a heading among them |
-| The policy's limit, exceptions and sharing reach the planner as they were parsed | Parsing parish.json, and turning its weekly pattern into Masses, popular and reserved ones included, and refusing a special Mass that needs a place |
-| Each decision is recorded under its request's id, and reads back the same. A plan made with that record keeps it, recording again changes no promise, and a release takes back just one | That the commands read and save promises.json, and that `record` survives a crash or another run beside it |
-| `bulletin.listings` has each Mass of its dates once, with exactly the intentions that were placed there | The printed bulletin, its order, its line about the schedule's end, and that it names no donor or offering |
-| Each row gets one letter. With `--since`, it gets none if all its Masses were decided earlier or are Later ones. `reports.forwarded` has each forwarded request once, unless `--since` rules it out | What a letter says, the printed forwarding list and the overview, and that direction marks change no report |
-
-The tests plan random parishes that cross months, quarters and years, follow an office through a
-season of arrivals, records, releases and new policies, and read the printed reports back. A year
-with 5,000 requests is usually planned in a second or two. Making room is the slow part: with a
-dozen intentions to every Mass, and half of the donors free to move all year, it takes about half a
-minute. 400 series of 120 Masses each take about a second, and 5,000 take 10 to 30 seconds.
+A year with 5,000 requests is usually planned in a second or two. Making room is the slow part: with
+a dozen intentions to every Mass, and half of the donors free to move all year, it takes about half
+a minute. 400 series of 120 Masses each take about a second, and 5,000 take 10 to 30 seconds.
